@@ -1,0 +1,59 @@
+// The things that a statistician counts: feats, which a game either has or lacks, and measures,
+// which give it a size.
+import ./league { Game }
+
+pub type Feat =
+  | won
+  | drew
+  | lost
+  | unbeaten
+  | winless
+  | no_draw
+  | scored
+  | failed_to_score
+  | clean_sheet
+  | conceded
+  | scored_under_three
+
+pub fn Feat.holds(self, game: Game) -> Bool {
+  match self {
+    :won => game.scored > game.conceded
+    :drew => game.scored == game.conceded
+    :lost => game.scored < game.conceded
+    :unbeaten => game.scored >= game.conceded
+    :winless => game.scored <= game.conceded
+    :no_draw => game.scored != game.conceded
+    :scored => game.scored > 0
+    :failed_to_score => game.scored == 0
+    :clean_sheet => game.conceded == 0
+    :conceded => game.conceded > 0
+    :scored_under_three => game.scored < 3
+  }
+}
+
+pub type Measure = winning_margin | losing_margin | goals_scored | total_goals | crowd
+
+// A game whose size is 0 doesn't count at all, so a draw is nobody's "biggest win".
+pub fn Measure.size_of(self, game: Game) -> Int {
+  claim result >= 0
+
+  match self {
+    :winning_margin => max(Int(game.scored) - game.conceded, 0)
+    :losing_margin => max(Int(game.conceded) - game.scored, 0)
+    :goals_scored => game.scored
+    :total_goals => Int(game.scored) + game.conceded
+    :crowd => game.crowd
+  }
+}
+
+// The feats and measures agree with the result that the charts show.
+pub proof fn agree_with_the_outcome(game: Game) {
+  claim Feat.won.holds(game) == (game.outcome() == :win)
+  claim Feat.drew.holds(game) == (game.outcome() == :draw)
+  claim Feat.lost.holds(game) == (game.outcome() == :defeat)
+  claim Feat.unbeaten.holds(game) == (game.outcome() != :defeat)
+  claim Feat.winless.holds(game) == (game.outcome() != :win)
+  claim Feat.no_draw.holds(game) == (game.outcome() != :draw)
+  claim (Measure.winning_margin.size_of(game) > 0) == (game.outcome() == :win)
+  claim (Measure.losing_margin.size_of(game) > 0) == (game.outcome() == :defeat)
+}

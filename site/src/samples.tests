@@ -1,0 +1,26 @@
+// Small hand-made histories for tests.
+import time { Date }
+import ./league { Game }
+
+// Corvale's home games against Fennick, a day apart from 1 January 2000, with these scores.
+pub fn with_scores(scores: [(u8, u8)]) -> List<Game> {
+  start = Date.of(2000, 1, 1) else panic("that's a date")
+  List.filled_by(scores.size, i => Game {
+    match_id: i,
+    season: 1999,
+    round: 0,
+    date: start.plus_days(i) else panic("that's a date"),
+    team: :corvale,
+    opponent: :fennick,
+    is_home: true,
+    ground: :rook_lane,
+    scored: scores[i].0,
+    conceded: scores[i].1,
+    crowd: 12_000,
+  })
+}
+
+// The same from a form guide such as "WWDL", where a win is 1–0, a draw 1–1 and a defeat 0–1.
+pub fn with_form(form: Str) -> List<Game> {
+  with_scores(form.bytes.map(letter => (u8(Int(letter != 'L')), u8(Int(letter != 'W')))))
+}
