@@ -1,0 +1,56 @@
+// What a commentator would be embarrassed by, stated over the games themselves. These claims don't
+// lean on the idea of a mark, so they'd catch a mistake in how marks are defined.
+import ./feats { Feat, Measure }
+import ./findings { Finding, is_true_of }
+import ./league { Game }
+import ./marks { Mark, is_run, is_single }
+
+spec fn all_have(feat: Feat, games: [Game], from: Int, to: Int) -> Bool {
+  0 <= from < to <= games.size and every i in from..to { feat.holds(games[i]) }
+}
+
+// A run is never called an outright record if any other stretch of games was as long.
+pub proof fn a_record_run_stands_alone(
+  finding: Finding,
+  feat: Feat,
+  games: [Game],
+  from: Size,
+  to: Size,
+) {
+  require is_true_of(finding, games) and finding.topic.contest() == :run(feat)
+  require finding.standing() == :record
+  require all_have(feat, games, from, to) and to - from >= finding.mark.size
+  claim from == finding.mark.from and to == finding.mark.to
+  decreases games.size - (to - from)
+
+  // For induction, the stretch grows a game at a time until it's a whole run.
+  if from > 0 and feat.holds(games[from - 1]) {
+    a_record_run_stands_alone(finding, feat, games, from - 1, to)
+  } else if to < games.size and feat.holds(games[to]) {
+    a_record_run_stands_alone(finding, feat, games, from, to + 1)
+  } else {
+    prove is_run(feat, games, Mark { from, to, size: to - from })
+  }
+}
+
+// A game is never called an outright record if any other game was as big.
+pub proof fn a_record_game_stands_alone(
+  finding: Finding,
+  measure: Measure,
+  games: [Game],
+  at: Size,
+) {
+  require is_true_of(finding, games) and finding.topic.contest() == :single(measure)
+  require finding.standing() == :record and at < games.size and at != finding.mark.from
+  claim measure.size_of(games[at]) < measure.size_of(games[finding.mark.from])
+
+  size = measure.size_of(games[at])
+  prove size == 0 or is_single(measure, games, Mark { from: at, to: at + 1, size })
+}
+
+// A run's length is only given as exact if a game before it is known to have lacked the feat.
+pub proof fn an_exact_run_has_a_known_start(finding: Finding, feat: Feat, games: [Game]) {
+  require is_true_of(finding, games) and finding.topic.contest() == :run(feat)
+  require not finding.topic.contest().is_open_ended(finding.mark)
+  claim finding.mark.from >= 1 and not feat.holds(games[finding.mark.from - 1])
+}
