@@ -1,0 +1,125 @@
+// Which games are being talked about: the user's selection, and the scope of a single fact.
+import ./league { Club, Game, Ground, Season, current_season, first_season }
+
+pub type Venue = anywhere | home | away | at(Ground)
+
+pub data Seasons { from: Season = first_season, to: Season = current_season } where from <= to
+
+pub fn Seasons.between(one: Season, other: Season) -> Seasons {
+  Seasons { from: min(one, other), to: max(one, other) }
+}
+
+pub data Selection {
+  team: Club? = none,
+  opponent: Club? = none,
+  venue: Venue = :anywhere,
+  seasons: Seasons = Seasons {},
+}
+
+pub fn Selection.admits(self, game: Game) -> Bool {
+  (@team is none or @team == game.team)
+    and (@opponent is none or @opponent == game.opponent)
+    and @venue.admits(game)
+    and @seasons.from <= game.season <= @seasons.to
+}
+
+fn Venue.admits(self, game: Game) -> Bool {
+  match self {
+    :anywhere => true
+    :home => game.is_home
+    :away => not game.is_home
+    :at(ground) => game.ground == ground
+  }
+}
+
+// A fact is about one team, under some conditions.
+pub data Scope {
+  team: Club,
+  opponent: Club? = none,
+  venue: Venue = :anywhere,
+  seasons: Seasons = Seasons {},
+}
+
+pub type Condition = against(Club) | at_home | away | at(Ground) | since(Season) | until(Season)
+
+// This is what the words of a condition mean to a listener.
+pub spec fn meets(game: Game, condition: Condition) -> Bool {
+  match condition {
+    :against(club) => game.opponent == club
+    :at_home => game.is_home
+    :away => not game.is_home
+    :at(ground) => game.ground == ground
+    :since(season) => game.season >= season
+    :until(season) => game.season <= season
+  }
+}
+
+pub fn Scope.admits(self, game: Game) -> Bool {
+  game.team == @team
+    and (@opponent is none or @opponent == game.opponent)
+    and @venue.admits(game)
+    and @seasons.from <= game.season <= @seasons.to
+}
+
+pub fn Scope.conditions(self) -> List<Condition> {
+  // The conditions are the whole story: nothing else decides whether a team's game counts.
+  claim every game: Game {
+    @admits(game) == (game.team == @team and every condition in result { meets(game, condition) })
+  }
+
+  var conditions = List<Condition>()
+  if @seasons.from > first_season { conditions.push(:since(@seasons.from)) }
+  if @seasons.to < current_season { conditions.push(:until(@seasons.to)) }
+  match @venue {
+    :anywhere => {}
+    :home => conditions.push(:at_home)
+    :away => conditions.push(:away)
+    :at(ground) => conditions.push(:at(ground))
+  }
+
+  if @opponent is some(club) { conditions.push(:against(club)) }
+  conditions
+}
+
+pub fn Scope.games(self, all: [Game]) -> List<Game> { all.filter(game => @admits(game)) }
+
+pub spec fn is_within(scope: Scope, selection: Selection) -> Bool {
+  (selection.team is none or selection.team == scope.team)
+    and (selection.opponent is none or selection.opponent == scope.opponent)
+    and (selection.venue == :anywhere or selection.venue == scope.venue)
+    and selection.seasons == scope.seasons
+}
+
+pub proof fn a_scope_stays_in_its_selection(scope: Scope, selection: Selection, game: Game) {
+  require is_within(scope, selection) and scope.admits(game)
+  claim selection.admits(game)
+}
+
+// The selection as it applies to one team, with no condition added.
+pub fn Selection.for_team(self, team: Club) -> Scope {
+  Scope { team, opponent: @opponent, venue: @venue, seasons: @seasons }
+}
+
+// Each team in the selection, under each choice of the conditions that the selection leaves open.
+pub fn Selection.scopes(self) -> List<Scope> {
+  claim every scope in result { is_within(scope, self) }
+
+  var scopes = List<Scope>()
+  for team in Club.all {
+    for opponent in [none] + Club.all.map(club => some(club)) {
+      for venue in @venues() {
+        is_selected =
+          (@team is none or @team == team) and (@opponent is none or @opponent == opponent)
+        if is_selected and opponent != team {
+          scopes.push(Scope { team, opponent, venue, seasons: @seasons })
+        }
+      }
+    }
+  }
+
+  scopes
+}
+
+fn Selection.venues(self) -> List<Venue> {
+  if @venue == :anywhere { [:anywhere, :home, :away] } else { [@venue] }
+}

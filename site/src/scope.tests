@@ -1,0 +1,18 @@
+test "the search tries each condition that a selection leaves open" {
+  expect Selection {}.scopes().size == 12 * 12 * 3
+  expect Selection { team: :corvale }.scopes().size == 12 * 3
+  expect Selection { opponent: :corvale, venue: :at(:saltings) }.scopes().size == 11
+  expect Selection { team: :corvale, opponent: :fennick }.scopes().map(scope => scope.venue)
+    == [:anywhere, :home, :away]
+}
+
+test "a club doesn't play itself" {
+  expect Selection { team: :corvale, opponent: :corvale }.scopes().is_empty()
+}
+
+test "a span of seasons is only a condition where it leaves some out" {
+  expect Scope { team: :corvale }.conditions().is_empty()
+  expect Scope { team: :corvale, seasons: Seasons { to: 2000 } }.conditions() == [:until(2000)]
+  expect Scope { team: :corvale, seasons: Seasons.between(2000, 1990) }.conditions()
+    == [:since(1990), :until(2000)]
+}
