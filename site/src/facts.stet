@@ -1,0 +1,94 @@
+// A fact is a finding together with the games that it's true of.
+import ./findings { Finding, Topic, find, is_true_of }
+import ./league { Game }
+import ./marks { Mark }
+import ./rarity { Odds }
+import ./scope { Scope }
+
+// Rarity is counted in tenths of a bit, so a hedge costs as much as being eight times as common.
+pub const hedge_cost = 30
+
+// Only this file can make a Fact, so the page can't be handed one that's false.
+pub type Fact {
+  pub readonly scope: Scope,
+  pub readonly games: Frozen<List<Game>>,
+  pub readonly finding: Finding,
+  pub readonly rarity: Int,
+}
+  claim is_true_of(@finding, @games)
+
+// The facts about these topics that hold in a scope.
+pub fn facts_in(all: [Game], scope: Scope, topics: [Topic], odds: Odds) -> List<Fact> {
+  claim every fact in result { fact.scope == scope and fact.is_drawn_from(all) }
+
+  games = Frozen.of(scope.games(all))
+  var facts = List<Fact>()
+  for topic in topics {
+    finding = find(topic, games) else continue
+    rarity = (10.0 * odds.surprise(finding, scope, games)).round().to_int_clamped(0, 10_000)
+    facts.push(Fact { scope, games, finding, rarity })
+  }
+
+  facts
+}
+
+// Its games are all those of the league that its scope admits, in the league's order.
+pub spec fn Fact.is_drawn_from(self, all: [Game]) -> Bool {
+  @games[..] == all.filter(game => @scope.admits(game))
+}
+
+pub fn Fact.games_of(self, mark: Mark) -> [Game] { @games[mark.from..mark.to] }
+
+// The games that the sentence counts. For a first, that's the wait before it.
+pub fn Fact.counted(self) -> [Game] {
+  claim if @finding.topic.contest() is :run(feat) {
+    result.size == @finding.mark.size and every game in result { feat.holds(game) }
+  }
+
+  @games_of(@finding.mark)
+}
+
+// The game that the fact is news about, or that completed an old record.
+pub fn Fact.last_game(self) -> read Game {
+  mark = @finding.mark
+  @games[if @finding.topic is :first(_) { mark.to } else { mark.to - 1 }]
+}
+
+// The last time that a run's feat didn't happen, which is what a first is the first since.
+pub fn Fact.game_before(self) -> read Game? {
+  mark = @finding.mark
+  if @finding.topic.contest() is :run(_) and mark.from > 0 { @games[mark.from - 1] } else { none }
+}
+
+pub fn Fact.is_open_ended(self) -> Bool { @finding.topic.contest().is_open_ended(@finding.mark) }
+
+// A first makes no comparison, so it has no need to say that it's only joint.
+pub fn Fact.is_shared(self) -> Bool {
+  @finding.equal is not none and @finding.topic is not :first(_)
+}
+
+// Each condition is a hedge, and so are "at least" and "joint".
+pub fn Fact.hedges(self) -> Int {
+  @scope.conditions().size + Int(@is_open_ended()) + Int(@is_shared())
+}
+
+pub fn Fact.score(self) -> Int { @rarity - hedge_cost * @hedges() }
+
+pub table Kind | title: Str    | plural: Str {
+  streak       | "Streak"      | "Streaks"
+  record       | "Record"      | "Records"
+  first        | "First since" | "Firsts"
+}
+
+pub fn kind_of(topic: Topic) -> Kind {
+  match topic {
+    :streak(_) => :streak
+    :first(_) => :first
+    :longest(_) | :latest(_) | :biggest(_) => :record
+  }
+}
+
+// No two facts in one search have the same id.
+pub data FactId { scope: Scope, topic: Topic }
+
+pub fn Fact.id(self) -> FactId { FactId { scope: @scope, topic: @finding.topic } }

@@ -1,0 +1,115 @@
+// Searches a selection for facts that are worth saying, and puts the best first.
+import ./facts { Fact, Kind, facts_in, hedge_cost, kind_of }
+import ./feats { Feat, Measure }
+import ./findings { Topic }
+import ./league { Game }
+import ./rarity { Odds }
+import ./scope { Selection, is_within }
+
+const shortest_run = 3
+
+// A best of fewer games than this isn't much of a record.
+const fewest_games_for_a_record = 5
+
+// News has to be this rare, after it has paid for any conditions that the search added.
+const least_rarity = 25
+
+const news_topics: List<Topic> = Feat.all.map(feat => Topic.first(feat))
+  + Feat.all.filter(feat => feat != :scored_under_three).map(feat => Topic.streak(feat))
+  + Measure.all.map(measure => Topic.latest(measure))
+
+const all_topics: List<Topic> = news_topics
+  + [
+    :longest(:won), :longest(:unbeaten), :longest(:lost), :longest(:winless),
+    :longest(:clean_sheet),
+    :longest(:failed_to_score),
+  ]
+  + Measure.all.map(measure => Topic.biggest(measure))
+
+pub fn search(all: [Game], odds: Odds, selection: Selection) -> List<Fact> {
+  claim every fact in result { is_within(fact.scope, selection) and fact.is_drawn_from(all) }
+  claim is_ranked(result)
+
+  var found = List<Fact>()
+  for scope in selection.scopes() {
+    added = scope.conditions().size - selection.for_team(scope.team).conditions().size
+
+    // Any scope has old records, so it's not worth adding a condition to find one.
+    topics = if added == 0 { all_topics[..] } else { news_topics[..] }
+    for fact in take facts_in(all, scope, topics, odds) {
+      if is_worth_saying(fact, added) { found.push(fact) }
+    }
+  }
+
+  found.sort_by(fact => -fact.score())
+  found
+}
+
+// A fact is never below another that's no rarer and needs more hedging, or that's commoner and
+// needs as much.
+pub spec fn is_ranked(facts: [Fact]) -> Bool {
+  every lower in 0..facts.size {
+    every upper in 0..lower { not outshines(facts[lower], facts[upper]) }
+  }
+}
+
+spec fn outshines(one: Fact, other: Fact) -> Bool {
+  (one.rarity >= other.rarity and one.hedges() < other.hedges())
+    or (one.rarity > other.rarity and one.hedges() <= other.hedges())
+}
+
+fn is_worth_saying(fact: Fact, added_conditions: Int) -> Bool {
+  is_rare = fact.rarity >= least_rarity + hedge_cost * added_conditions
+  is_long = fact.finding.mark.size >= shortest_run
+  has_rivals = fact.games.size >= fewest_games_for_a_record
+  match fact.finding.topic {
+    :streak(_) | :first(_) => is_rare and is_long
+    :latest(_) => is_rare and has_rivals
+    :longest(_) => is_long and has_rivals
+    :biggest(_) => has_rivals
+  }
+}
+
+// The best facts of a kind, or of every kind, leaving out any that only repeats a better one.
+pub fn shortlist(ranked: [Fact], kind: Kind?, limit: Size) -> List<Fact> {
+  proved require is_ranked(ranked)
+  claim result.size <= limit and is_ranked(result)
+  claim every fact in result { ranked.has(fact) }
+
+  var kept = List<Fact>()
+  for at, fact in ranked {
+    invariant kept.size <= limit and is_ranked(kept)
+    invariant every earlier in kept {
+      any i in 0..at { ranked[i] == earlier }
+    }
+
+    if kept.size == limit { break }
+    is_wanted = kind is none or kind == kind_of(fact.finding.topic)
+    if is_wanted and not kept.any(better => repeats(fact, better)) { kept.push(fact) }
+  }
+
+  kept
+}
+
+// "Unbeaten in 5" repeats "won 5", as does the loser's "lost 5", and "won 3 at home" repeats it if
+// those are among the 5.
+fn repeats(fact: Fact, better: Fact) -> Bool {
+  (topic, games, others) = (fact.finding.topic, fact.counted(), better.counted())
+  is_same_story = fact.scope.team == better.scope.team and topic == better.finding.topic
+  is_reworded = games.size == others.size and gist(topic) == gist(better.finding.topic)
+  (is_same_story or is_reworded)
+    and games.all(game => others.any(other => other.match_id == game.match_id))
+}
+
+type Theme = results | goals | crowds
+
+// Six wins and six clean sheets are two things to say, even when they're the same six games.
+fn gist(topic: Topic) -> (Kind, Theme) {
+  theme: Theme = match topic.contest() {
+    :run(:won | :drew | :lost | :unbeaten | :winless | :no_draw) => :results
+    :single(:crowd) => :crowds
+    else => :goals
+  }
+
+  (kind_of(topic), theme)
+}
