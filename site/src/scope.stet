@@ -40,7 +40,7 @@ pub data Scope {
   seasons: Seasons = Seasons {},
 }
 
-pub type Condition = against(Club) | at_home | away | at(Ground) | since(Season) | until(Season)
+pub type Condition = against(Club) | at_home | away | at(Ground) | during(Seasons)
 
 // This is what the words of a condition mean to a listener.
 pub spec fn meets(game: Game, condition: Condition) -> Bool {
@@ -49,8 +49,7 @@ pub spec fn meets(game: Game, condition: Condition) -> Bool {
     :at_home => game.is_home
     :away => not game.is_home
     :at(ground) => game.ground == ground
-    :since(season) => game.season >= season
-    :until(season) => game.season <= season
+    :during(seasons) => seasons.from <= game.season <= seasons.to
   }
 }
 
@@ -68,8 +67,7 @@ pub fn Scope.conditions(self) -> List<Condition> {
   }
 
   var conditions = List<Condition>()
-  if @seasons.from > first_season { conditions.push(:since(@seasons.from)) }
-  if @seasons.to < current_season { conditions.push(:until(@seasons.to)) }
+  if @seasons != (Seasons {}) { conditions.push(:during(@seasons)) }
   match @venue {
     :anywhere => {}
     :home => conditions.push(:at_home)

@@ -12,7 +12,7 @@ test "a club doesn't play itself" {
 
 test "a span of seasons is only a condition where it leaves some out" {
   expect Scope { team: :corvale }.conditions().is_empty()
-  expect Scope { team: :corvale, seasons: Seasons { to: 2000 } }.conditions() == [:until(2000)]
-  expect Scope { team: :corvale, seasons: Seasons.between(2000, 1990) }.conditions()
-    == [:since(1990), :until(2000)]
+  for seasons in [Seasons { to: 2000 }, Seasons { from: 1988 }, Seasons.between(2000, 1990)] {
+    expect Scope { team: :corvale, seasons }.conditions() == [:during(seasons)]
+  }
 }

@@ -1,0 +1,148 @@
+// Writes a fact as a sentence. The parts that a listener relies on are kept apart from the words
+// that join them, so that claims can be made about them and the page can style them.
+import ./facts { Fact }
+import ./feats { Feat, Measure }
+import ./league { Club, current_season, first_season, long_date }
+import ./scope { Condition }
+import ./wording
+
+pub type Part = words(Text) | team(Club) | count(Int) | condition(Condition) | at_least | joint
+
+pub fn Part.text(self) -> Text {
+  match self {
+    :words(words) => words
+    :team(club) => club.title
+    :count(count) => "{count}"
+    :condition(condition) => wording.condition_words(condition)
+    :at_least => "at least "
+    :joint => "joint-"
+  }
+}
+
+pub fn say(fact: Fact) -> Text { sentence(fact).map(part => part.text()).join("") }
+
+pub fn sentence(fact: Fact) -> List<Part> {
+  claim result.has(:team(fact.scope.team))
+  claim every condition: Condition {
+    result.has(:condition(condition)) == fact.scope.conditions().has(condition)
+  }
+
+  claim every count: Int {
+    result.has(:count(count))
+      == (fact.finding.topic.contest() is :run(_) and count == fact.counted().size)
+  }
+
+  claim result.has(:at_least)
+    == (fact.finding.topic.contest() is :run(_) and fact.finding.mark.from == 0)
+  claim result.has(:joint)
+    == (fact.finding.equal is not none and fact.finding.topic is not :first(_))
+
+  // A span of seasons opens the sentence, and the other conditions go in the middle.
+  var opening = List<Part>(), middle = List<Part>()
+  for condition in fact.scope.conditions() {
+    if condition is :during(_) {
+      opening.extend([:condition(condition), :words(", ")])
+    } else {
+      middle.extend([:words(" "), :condition(condition)])
+    }
+  }
+
+  (start, end) = match fact.finding.topic {
+    :streak(feat) => streak(fact, feat)
+    :first(feat) => first(fact, feat)
+    :longest(feat) => longest(fact, feat)
+    :latest(measure) | :biggest(measure) => single(fact, measure)
+  }
+
+  opening + [Part.team(fact.scope.team)] + start + middle + end
+}
+
+// What goes before a sentence's conditions, and what goes after them.
+type Halves = (List<Part>, List<Part>)
+
+// Corvale have won their last 5 matches at home, their longest such run since 4 March 2006.
+fn streak(fact: Fact, feat: Feat) -> Halves {
+  have = if is_current(fact) { "have" } else { "had" }
+  start = words(" {have} {wording.streak_verb(feat)} ")
+    + at_least(fact)
+    + words("their last ")
+    + count(fact)
+    + words(" matches")
+  (start, words(", their ") + joint(fact) + words("longest such run {reach(fact)}."))
+}
+
+// Corvale's 2–1 win over Fennick on 2 January 2027 was the first time they had won at home since
+// 4 March 2026, ending a run of 9 such matches without a win.
+fn first(fact: Fact, feat: Feat) -> Halves {
+  (ever, since) = match fact.game_before() {
+    some(game) => ("", " since {long_date(game.date)}")
+    none => (" {all_time(fact)}", "")
+  }
+
+  such = if fact.scope.opponent is none and fact.scope.venue == :anywhere { "" } else { " such" }
+  start =
+    words("’s {match_words(fact)} was the first time{ever} they had {wording.ending_verb(feat)}")
+  end = words("{since}, ending a run of ")
+    + at_least(fact)
+    + count(fact)
+    + words("{such} {wording.run_noun(feat)}.")
+  (start, end)
+}
+
+// Corvale's longest run of wins at home on record is 11, from 4 March 2006 to 2 December 2006.
+fn longest(fact: Fact, feat: Feat) -> Halves {
+  (from, to) = (long_date(fact.counted()[0].date), long_date(fact.last_game().date))
+  start = words("’s ") + joint(fact) + words("longest run of {wording.run_noun(feat)}")
+  end = words(" {all_time(fact)} {if is_current(fact) { "is" } else { "was" }} ")
+    + at_least(fact)
+    + count(fact)
+    + words(", from {from} to {to}.")
+  (start, end)
+}
+
+// Corvale's 6–0 win over Fennick on 2 January 2027 was their highest score at home on record.
+fn single(fact: Fact, measure: Measure) -> Halves {
+  crowd = if measure == :crowd {
+    ", watched by {Int(fact.last_game().crowd).with_commas()},"
+  } else {
+    ""
+  }
+
+  still_stands = fact.finding.topic is :biggest(_) and is_current(fact)
+  start = words(
+    "’s {match_words(fact)}{crowd} {if still_stands { "is still" } else { "was" }} their "
+  )
+    + joint(fact)
+    + words(wording.superlative(measure))
+  (start, words(" {reach(fact)}."))
+}
+
+fn words(text: Str) -> List<Part> { [:words(text)] }
+
+fn count(fact: Fact) -> List<Part> { [:count(fact.finding.mark.size)] }
+
+fn at_least(fact: Fact) -> List<Part> {
+  if fact.is_open_ended() { [:at_least] } else { [] }
+}
+
+fn joint(fact: Fact) -> List<Part> {
+  if fact.is_shared() { [:joint] } else { [] }
+}
+
+fn is_current(fact: Fact) -> Bool { fact.scope.seasons.to == current_season }
+
+// An opponent that's a condition gets named later in the sentence.
+fn match_words(fact: Fact) -> Text {
+  game = fact.last_game()
+  "{wording.result_words(game, fact.scope.opponent is none)} on {long_date(game.date)}"
+}
+
+// How far back you have to go to find something better.
+fn reach(fact: Fact) -> Text {
+  better = fact.finding.better else return all_time(fact)
+  "since {long_date(fact.games[better.to - 1].date)}"
+}
+
+fn all_time(fact: Fact) -> Text {
+  if fact.scope.seasons.from == first_season { "on record" } else { "in that span" }
+}

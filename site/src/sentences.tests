@@ -1,0 +1,59 @@
+import ./facts { facts_in }
+import ./findings { Topic }
+import ./league { Game }
+import ./rarity { Odds }
+import ./samples { with_form, with_scores }
+import ./scope { Scope, Seasons }
+
+fn said(topic: Topic, games: [Game], scope: Scope = Scope { team: :corvale }) -> Text {
+  say(facts_in(games, scope, [topic], Odds(games))[0])
+}
+
+test "a streak says whether it's a record, shares one, or is the best since" {
+  start = "Corvale have won their last 3 matches, their"
+  expect said(:streak(:won), with_form("LWWLWWW")) == "{start} longest such run on record."
+  expect said(:streak(:won), with_form("LWWWLWWW")) == "{start} joint-longest such run on record."
+  expect said(:streak(:won), with_form("WWWWLWWW"))
+    == "{start} longest such run since 4 January 2000."
+  expect said(:streak(:won), with_form("WWWWLWWWLWWW"))
+    == "{start} joint-longest such run since 4 January 2000."
+}
+
+test "a run that reaches the start of the data is at least that long" {
+  expect said(:streak(:unbeaten), with_form("WDW"))
+    == "Corvale have gone unbeaten in at least their last 3 matches, their longest such run on record."
+  expect said(:longest(:lost), with_form("LLLWLL"))
+    == "Corvale’s longest run of defeats on record is at least 3, from 1 January 2000 to 3 January 2000."
+  expect said(:first(:winless), with_form("LDLW"))
+    == "Corvale’s 1–0 win over Fennick on 4 January 2000 was the first time on record they had won, "
+      + "ending a run of at least 3 matches without a win."
+}
+
+test "a first names the last time, and counts the games between" {
+  expect said(:first(:winless), with_form("WLDLW"), scope: Scope {
+    team: :corvale,
+    opponent: :fennick,
+  })
+    == "Corvale’s 1–0 win on 5 January 2000 was the first time they had won against Fennick "
+      + "since 1 January 2000, ending a run of 3 such matches without a win."
+}
+
+test "a margin that only matches the best is joint, whatever the score" {
+  expect said(:latest(:winning_margin), with_scores([(4, 0), (5, 1)]))
+    == "Corvale’s 5–1 win over Fennick on 2 January 2000 was their joint-biggest margin of victory on record."
+  expect said(:biggest(:losing_margin), with_scores([(0, 3), (0, 1)]))
+    == "Corvale’s 0–3 defeat to Fennick on 1 January 2000 is still their biggest margin of defeat on record."
+}
+
+test "every condition is stated, and a span that's over puts the sentence in the past" {
+  scope = Scope {
+    team: :corvale,
+    opponent: :fennick,
+    venue: :at(:rook_lane),
+    seasons: Seasons.between(1995, 2003),
+  }
+
+  expect said(:streak(:won), with_form("LWWW"), scope: scope)
+    == "Counting from 1995/96 to the end of 2003/04, Corvale had won their last 3 matches "
+      + "at Rook Lane against Fennick, their longest such run in that span."
+}
