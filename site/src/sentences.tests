@@ -1,9 +1,12 @@
+import ./fact_checker { check_sentence, games_described }
 import ./facts { facts_in }
 import ./findings { Topic }
-import ./league { Game }
+import ./history { all_games }
+import ./league { Club, Game, Season }
 import ./rarity { Odds }
 import ./samples { with_form, with_scores }
-import ./scope { Scope, Seasons }
+import ./scope { Scope, Seasons, Selection, Venue }
+import ./search { search }
 
 fn said(topic: Topic, games: [Game], scope: Scope = Scope { team: :corvale }) -> Text {
   say(facts_in(games, scope, [topic], Odds(games))[0])
@@ -56,4 +59,46 @@ test "every condition is stated, and a span that's over puts the sentence in the
   expect said(:streak(:won), with_form("LWWW"), scope: scope)
     == "Counting from 1995/96 to the end of 2003/04, Corvale had won their last 3 matches "
       + "at Rook Lane against Fennick, their longest such run in that span."
+}
+
+fn check_every_fact(games: [Game], odds: Odds, selection: Selection) -> Int {
+  facts = search(games, odds, selection)
+  for fact in facts {
+    check_sentence(say(fact), games)
+    expect games_described(say(fact), games) == fact.games[..]
+  }
+
+  facts.size
+}
+
+test "everything said about the whole league gets past a fact checker" {
+  set_time_limit(120s)
+  all = all_games()
+  expect check_every_fact(all, Odds(all), Selection {}) > 200
+}
+
+test "so does everything said about any selection" (
+  team: Club,
+  opponent: Club?,
+  venue: Venue,
+  one: Season,
+  other: Season,
+) {
+  set_time_limit(120s)
+  all = all_games()
+  _ = check_every_fact(all, Odds(all), Selection {
+    team,
+    opponent,
+    venue,
+    seasons: Seasons.between(one, other),
+  })
+}
+
+type Goals = u8 where it <= 3
+
+test "and about short histories, which are full of ties and runs from the start" (
+  scores: List<(Goals, Goals)>,
+) {
+  games = with_scores(scores.map(score => (u8(score.0), u8(score.1))))
+  _ = check_every_fact(games, Odds(with_form("WDL")), Selection { team: :corvale })
 }

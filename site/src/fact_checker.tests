@@ -1,0 +1,172 @@
+// A fact checker that gets only a sentence's text and the league's results, as a listener would.
+// It shares no code with the search or the wording, so keep it that way.
+import ./league { Club, Game, Ground, long_date }
+
+pub fn check_sentence(text: Str, all: [Game]) {
+  games = games_described(text, all)
+  if text.contains(" their last ") {
+    check_streak(text, games)
+  } else if text.contains(" the first time ") {
+    check_first(text, games)
+  } else if text.contains("longest run of ") {
+    check_longest(text, games)
+  } else {
+    check_single(text, games)
+  }
+}
+
+fn after(text: Str, marker: Str) -> Str {
+  text.cut_text(marker).1 else panic("no '{marker}' in: {text}")
+}
+
+fn number_after(text: Str, marker: Str) -> Int {
+  rest = after(text, marker)
+  digits = (rest.strip_prefix("at least ") else rest).cut(' ').0.cut('/').0
+  digits.replace(",", "").to_int() else panic("no number after '{marker}' in: {text}")
+}
+
+pub fn games_described(text: Str, all: [Game]) -> List<Game> {
+  var from = 0, to = 9999
+  if text.starts_with("Counting from ") { from = number_after(text, "from ") }
+  if text.contains(" the end of ") { to = number_after(text, " the end of ") }
+  if text.starts_with("Counting only ") {
+    from = number_after(text, "only ")
+    to = from
+  }
+
+  body = if from == 0 and to == 9999 { text } else { after(text, ", ") }
+  team = Club.all.first_where(club => body.starts_with(club.title)) else panic("no team in: {text}")
+  opponent = Club.all.first_where(club => body.contains(" against {club.title}"))
+  ground = Ground.all.first_where(ground => body.contains(" at {ground.title}"))
+  (only_home, only_away) = (body.contains(" at home"), body.contains(" away from home"))
+  all.filter(game => {
+    game.team == team
+      and from <= game.season <= to
+      and (opponent is none or opponent == game.opponent)
+      and (ground is none or ground == game.ground)
+      and (if game.is_home { not only_away } else { not only_home })
+  })
+}
+
+// Whether a game fits the first of these phrases that's in the text.
+fn fits(text: Str, game: Game) -> Bool {
+  (us, them) = (game.scored, game.conceded)
+  if text.contains("three or more") { return us >= 3 }
+  if text.contains("without scoring three") { return us < 3 }
+  if text.contains("without scoring") or text.contains("failed to score") { return us == 0 }
+  if text.contains("without a win") or text.contains("failed to win") { return us <= them }
+  if text.contains("without a draw") or text.contains("avoided a draw") { return us != them }
+  if text.contains("without a clean sheet") or text.contains("conceded") { return them > 0 }
+  if text.contains("unbeaten") or text.contains("avoided defeat") { return us >= them }
+  if text.contains("clean sheet") { return them == 0 }
+  if text.contains("scored") or text.contains("scoring") { return us > 0 }
+  if text.contains(" won") or text.contains("wins") { return us > them }
+  if text.contains(" lost") or text.contains("defeats") { return us < them }
+  expect text.contains("draw")
+  us == them
+}
+
+// For each game, how long the run that it finished was, or 0 if it didn't finish one.
+fn finished_runs(phrase: Str, games: [Game]) -> List<Int> {
+  var lengths = List<Int>(), length = 0
+  for i, game in games {
+    length = if fits(phrase, game) { length + 1 } else { 0 }
+    goes_on = i + 1 < games.size and fits(phrase, games[i + 1])
+    lengths.push(if goes_on { 0 } else { length })
+  }
+
+  lengths
+}
+
+// Checks "[joint-]biggest since …" or "… on record", said of `sizes[at]`.
+fn check_comparison(text: Str, games: [Game], sizes: [Int], at: Int) {
+  var from = 0
+  if text.contains(" since ") {
+    better = position_of(after(text, " since "), games)
+    expect better < at and sizes[better] > sizes[at]
+    from = better + 1
+  } else {
+    check_reach(text)
+  }
+
+  expect sizes[from..].all(size => size <= sizes[at])
+  expect text.contains("joint-") == (sizes[from..].count(size => size == sizes[at]) > 1)
+}
+
+// Only a sentence that counts from the first season may speak for the whole record.
+fn check_reach(text: Str) {
+  is_partial = text.starts_with("Counting") and not text.starts_with("Counting only 1987")
+  expect text.contains(if is_partial { " in that span" } else { " on record" })
+}
+
+fn position_of(date_first: Str, games: [Game]) -> Int {
+  games.find_where(game => date_first.starts_with(long_date(game.date)))
+    else panic("no such game on {date_first}")
+}
+
+// Checks "Corvale's 2–1 win over Fennick on 2 January 2027", and gives that game's position.
+fn named_game(text: Str, games: [Game]) -> Int {
+  at = position_of(after(text, " on "), games)
+  game = games[at]
+  (noun, link) = if game.scored == game.conceded {
+    ("draw", "with")
+  } else if game.scored > game.conceded {
+    ("win", "over")
+  } else {
+    ("defeat", "to")
+  }
+
+  opponent = if text.contains(" against ") { "" } else { " {link} {game.opponent.title}" }
+  expect text.contains("’s {game.scored}–{game.conceded} {noun}{opponent} on ")
+  at
+}
+
+fn check_streak(text: Str, games: [Game]) {
+  lengths = finished_runs(text, games)
+  count = number_after(text, " their last ")
+  expect lengths.last() == count
+  expect text.contains("at least") == (count == games.size)
+  expect text.contains(" had ") == text.contains(" end of ") or text.starts_with("Counting only")
+  check_comparison(text, games, lengths, games.size - 1)
+}
+
+fn check_first(text: Str, games: [Game]) {
+  (deed, run) = (after(text, " they had").cut(',').0, after(text, ", ending a run of "))
+  (last, count) = (games.size - 1, number_after(text, ", ending a run of "))
+  expect named_game(text, games) == last and fits(deed, games[last])
+  expect games[last - count..last].all(game => fits(run, game) and not fits(deed, game))
+  expect text.contains("at least") == (count == last)
+  if count == last {
+    check_reach(text)
+    expect not text.contains(" since ")
+  } else {
+    previous = position_of(after(text, " since "), games)
+    expect previous == last - count - 1 and fits(deed, games[previous])
+  }
+}
+
+fn check_longest(text: Str, games: [Game]) {
+  body = after(text, "longest run of")
+  count = number_after(body, if body.contains(" is ") { " is " } else { " was " })
+  (from, to) = (position_of(after(body, ", from "), games), position_of(after(body, " to "), games))
+  lengths = finished_runs(body, games)
+  expect lengths[to] == count and to - from + 1 == count
+  expect text.contains("at least") == (from == 0)
+  check_comparison(text, games, lengths, to)
+}
+
+fn check_single(text: Str, games: [Game]) {
+  at = named_game(text, games)
+  if text.contains("watched by") { expect number_after(text, "watched by ") == games[at].crowd }
+  check_comparison(text, games, games.map(game => size_meant(text, game)), at)
+}
+
+fn size_meant(text: Str, game: Game) -> Int {
+  (us, them) = (Int(game.scored), Int(game.conceded))
+  if text.contains("margin of victory") { return us - them }
+  if text.contains("margin of defeat") { return them - us }
+  if text.contains("highest-scoring match") { return us + them }
+  if text.contains("highest score") { return us }
+  expect text.contains("best-attended")
+  game.crowd
+}
