@@ -74,6 +74,24 @@ pub fn Fact.hedges(self) -> Int {
 
 pub fn Fact.score(self) -> Int { @rarity - hedge_cost * @hedges() }
 
+// Rarity as a rating from 1 to 5.
+pub fn Fact.stars(self) -> Int { (1 + @rarity / 30).clamp(1, 5) }
+
+// A run that has lasted since the first game has had no record to beat, so it gets no label.
+pub fn Fact.record_label(self) -> Str? {
+  claim if result == "Outright record" { @finding.standing() == :record }
+
+  if @finding.topic is :first(_) or @finding.mark.to - @finding.mark.from == @games.size {
+    return none
+  }
+
+  match @finding.standing() {
+    :record => "Outright record"
+    :equals_record => "Equals record"
+    else => none
+  }
+}
+
 pub table Kind | title: Str    | plural: Str {
   streak       | "Streak"      | "Streaks"
   record       | "Record"      | "Records"

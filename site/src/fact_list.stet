@@ -1,0 +1,91 @@
+// The ranked list of things to say.
+import widgets/tabs
+import ./desk
+import ./facts { Fact, Kind, kind_of }
+import ./scope { Selection }
+import ./sentences { sentence }
+
+const kinds: List<Kind?> = [none, :streak, :record, :first]
+
+pub view FactList() {
+  <section class="panel facts" aria-label="Things to say">
+    <header>
+      <h2>"Things to say"</h2>
+      <tabs.Tabs
+        id="kinds"
+        aria-label="Kind of fact"
+        items={kinds}
+        selected={desk.kind}
+        on.select={desk.show_kind(value)}
+      >
+        view label(kind) { {kind?.plural else "All"} }
+      </tabs.Tabs>
+    </header>
+    <tabs.Panel id="kinds" class="scroller" key={(desk.selection, desk.kind)}>
+      if desk.listed.is_empty() { <NothingToSay/> }
+      <ol>
+        for rank, fact in desk.listed key rank { <Row fact={fact} rank={rank + 1}/> }
+      </ol>
+    </tabs.Panel>
+  </section>
+}
+
+view Row(fact: Fact, rank: Int) {
+  live is_chosen = desk.chosen?.id() == fact.id()
+
+  <li class.chosen={@is_chosen}>
+    <button
+      class="plain fact"
+      id="fact-{rank}"
+      aria-pressed={@is_chosen}
+      on.click={desk.choose(fact.id())}
+    >
+      <span class="rank">"{rank}"</span>
+      <Sentence fact={fact}/>
+      <Tags fact={fact}/>
+    </button>
+  </li>
+}
+
+// Each hedge is underlined, so that she can see at a glance what she mustn't leave out.
+pub view Sentence(fact: Fact) {
+  <span class="sentence">
+    for i, part in sentence(fact) key i {
+      match part {
+        :words(words) => "{words}"
+        :team(_) | :count(_) => <b>{part.text()}</b>
+        :condition(_) | :at_least | :joint => <span class="hedge">{part.text()}</span>
+      }
+    }
+  </span>
+}
+
+view Tags(fact: Fact) {
+  live hedges = fact.hedges()
+
+  <span class="tags">
+    <span class="kind">{kind_of(fact.finding.topic).title}</span>
+    <span class="hedges">
+      if @hedges == 0 { "No hedging" } else { {@hedges.with_noun("hedge", "hedges")} }
+    </span>
+    <span class="rarity" role="img" aria-label="Rarity {fact.stars()} of 5">
+      "Rarity"
+      for star in 1..=5 { <i class.on={star <= fact.stars()}></i> }
+    </span>
+    if fact.record_label() is some(label) { <span class="record">{label}</span> }
+  </span>
+}
+
+view NothingToSay() {
+  <div class="empty">
+    if desk.games.any(game => desk.selection.admits(game)) {
+      <p>"Nothing here is rare enough to be worth saying."</p>
+    } else {
+      <p>"No match fits this selection."</p>
+    }
+    if desk.kind is not none {
+      <button on.click={desk.show_kind(none)}>"Show every kind"</button>
+    }
+    <button on.click={desk.select(Selection {})}>"Search the whole league"</button>
+  </div>
+}
