@@ -22,7 +22,16 @@
   scrollbar-color: var(--line) transparent;
 }
 
-body { background: var(--night); color: var(--text); }
+/* Stet's own parts take their colors from these. */
+.booth {
+  --background: var(--panel);
+  --card: var(--panel);
+  --popover: var(--raised);
+  --border: var(--line);
+  --muted-foreground: var(--dim);
+}
+
+html, body { background: var(--night); color: var(--text); }
 
 .booth { max-width: 110rem; margin: 0 auto; padding: 0.75rem 1rem 1rem; background: none; }
 .booth main { display: grid; grid-template-columns: minmax(0, 1fr); gap: 0.75rem; }
@@ -34,4 +43,15 @@ body { background: var(--night); color: var(--text); }
 .panel { min-width: 0; padding: 0.7rem 0.9rem; border: 1px solid var(--line); border-radius: 10px; background: var(--panel); }
 .panel h2 { margin: 0; color: var(--dim); font-size: 0.72rem; font-weight: 700; letter-spacing: 0.09em; text-transform: uppercase; }
 
-.findings { display: grid; grid-template-columns: minmax(0, 5fr) minmax(0, 6fr); gap: 0.75rem; }
+.findings { display: grid; grid-template-columns: minmax(0, 5fr) minmax(0, 6fr); gap: 0.75rem; height: 40rem; }
+
+/* These light a match up, wherever it's drawn. */
+.lit-proof, .lit-ending { --light: var(--proof); }
+.lit-before { --light: var(--before); }
+.lit-equal { --light: var(--equal); }
+.lit-better { --light: var(--better); }
+.booth :is(.lit-proof, .lit-ending, .lit-before, .lit-equal, .lit-better) {
+  background: var(--light);
+  box-shadow: 0 0 7px color-mix(in srgb, var(--light) 70%, transparent);
+}
+.booth .lit-ending { outline: 2px solid white; }

@@ -1,3 +1,4 @@
+import ./evidence_panel { EvidencePanel }
 import ./fact_list { FactList }
 
 view Page() {
@@ -11,6 +12,7 @@ view Page() {
     <main>
       <div class="findings">
         <FactList/>
+        <EvidencePanel/>
       </div>
     </main>
   </div>

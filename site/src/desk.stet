@@ -2,6 +2,7 @@
 // reading.
 import router
 import ./address { address_of, selection_from }
+import ./evidence { Exhibit }
 import ./facts { Fact, FactId, Kind }
 import ./history
 import ./rarity { Odds }
@@ -22,6 +23,8 @@ pub live listed = shortlist(@ranked, @kind, facts_listed)
 
 // The best fact stands in whenever the one that she chose isn't on the list.
 pub live chosen: Fact? = @listed.first_where(fact => fact.id() == @chosen_id) else @listed.first()
+
+pub live exhibits: List<Exhibit> = @chosen.map(evidence.exhibits) else []
 
 // Changes that share a `gesture` are one step for Back, as the moves of a drag should be.
 pub fn select(next: Selection, gesture: Str = "") {

@@ -48,7 +48,11 @@ pub fn Club.ground_in(self, season: Season) -> Ground {
     else panic("every club has a ground from the first season on")
 }
 
-pub type Outcome = win | draw | defeat
+pub table Outcome | letter: Str {
+  win             | "W"
+  draw            | "D"
+  defeat          | "L"
+}
 
 // A match as one of its two clubs saw it. Both views of a match have the same `match_id`.
 pub data Game {

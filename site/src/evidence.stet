@@ -1,0 +1,64 @@
+// The games that back a fact up, in groups. The wall lights them and the table lists them.
+import ./facts { Fact }
+import ./league { Game }
+import ./marks { Mark }
+
+pub type Role =
+  | proof   // The games that the sentence counts, or the one that it's about.
+  | ending  // The game that ended a wait.
+  | before  // The game before a run, which shows that it's no longer than it's said to be.
+  | better
+  | equal
+
+pub data Exhibit { key role: Role, games: List<Game>, is_open_ended: Bool = false }
+
+pub fn exhibits(fact: Fact) -> List<Exhibit> {
+  claim result.size >= 1 and result[0].role == :proof and result[0].games[..] == fact.counted()
+  claim (any exhibit in result { exhibit.role == :better }) == (fact.finding.better is not none)
+  claim every exhibit in result {
+    if exhibit.role == :better and fact.finding.better is some(better) {
+      exhibit.games[..] == fact.games_of(better)
+    }
+  }
+
+  var found: List<Exhibit> = [of_mark(fact, :proof, fact.finding.mark)]
+  if fact.finding.topic is :first(_) {
+    found.push(Exhibit { role: :ending, games: [fact.last_game()] })
+  }
+
+  if fact.game_before() is some(game) { found.push(Exhibit { role: :before, games: [game] }) }
+  if fact.finding.equal is some(equal) { found.push(of_mark(fact, :equal, equal)) }
+  if fact.finding.better is some(better) { found.push(of_mark(fact, :better, better)) }
+  found
+}
+
+fn of_mark(fact: Fact, role: Role, mark: Mark) -> Exhibit {
+  is_open_ended = fact.finding.topic.contest().is_open_ended(mark)
+  Exhibit { role, games: fact.games_of(mark), is_open_ended }
+}
+
+pub fn title(fact: Fact, role: Role) -> Str {
+  is_first = fact.finding.topic is :first(_)
+  is_run = fact.finding.topic.contest() is :run(_)
+  match role {
+    :proof => if is_first { "The gap" } else if is_run { "The run" } else { "The match" }
+    :ending => "The match"
+    :before => if is_first { "The last time" } else { "Just before" }
+    :equal => if is_first { "Last equal gap" } else { "Last to equal it" }
+    :better => if is_first { "Last longer gap" } else { "Last to better it" }
+  }
+}
+
+pub fn Exhibit.size_words(self) -> Text {
+  "{if @is_open_ended { "at least " } else { "" }}{@games.size.with_noun("match", "matches")}"
+}
+
+// The role of each game that has one, by its match's id.
+pub fn roles_by_match(shown: [Exhibit]) -> Map<Int, Role> {
+  var roles = Map<Int, Role>()
+  for exhibit in shown {
+    for game in exhibit.games { roles[game.match_id] = exhibit.role }
+  }
+
+  roles
+}

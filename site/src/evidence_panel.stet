@@ -1,0 +1,92 @@
+// The chosen sentence, and the matches that prove it.
+import fields
+import time { Date }
+import extra/data_table
+import widgets/tabs
+import ./desk
+import ./evidence { Exhibit, Role, title }
+import ./fact_list { Sentence }
+import ./facts { Fact }
+import ./league { Game, short_date }
+import ./wording { scoreline }
+
+pub view EvidencePanel() {
+  <section class="panel evidence" id="evidence" aria-label="The evidence">
+    if desk.chosen is some(fact) {
+      <blockquote aria-live="polite"><Sentence fact={fact}/></blockquote>
+      <Exhibits fact={fact} key={fact.id()}/>
+    } else {
+      <p class="empty">"The matches that prove a sentence will light up here."</p>
+    }
+  </section>
+}
+
+view Exhibits(fact: Fact) {
+  var open = Role.proof
+
+  <tabs.Tabs
+    id="exhibits"
+    aria-label="Matches to list"
+    items={desk.exhibits.map(exhibit => exhibit.role)}
+    selected={@open}
+    on.select={@open = value}
+  >
+    view label(role) {
+      <span class="swatch lit-{role.name}"></span>
+      <span class="exhibit">
+        {title(fact, role)}
+        " "
+        for exhibit in desk.exhibits if exhibit.role == role {
+          <small>{exhibit.size_words()}</small>
+        }
+      </span>
+    }
+  </tabs.Tabs>
+  <tabs.Panel id="exhibits" class="listing">
+    for exhibit in desk.exhibits if exhibit.role == @open { <GameTable games={exhibit.games}/> }
+  </tabs.Panel>
+}
+
+data Line { number: Int, date: Date, opponent: Text, ground: Text, result: Text, crowd: Int }
+Line is fields.Fields
+
+fn line_for(number: Int, game: Game) -> Line {
+  Line {
+    number,
+    date: game.date,
+    opponent: game.opponent.title,
+    ground: "{game.ground.title} ({if game.is_home { "H" } else { "A" }})",
+    result: "{game.outcome().letter} {scoreline(game)}",
+    crowd: game.crowd,
+  }
+}
+
+// The newest game comes first, so the top row's number is the count in the sentence.
+view GameTable(games: [Game]) {
+  live columns = [
+    data_table.column("number", "#", width: 60, numeric: true),
+    data_table.column("date", "Date", width: 115),
+    data_table.column("opponent", "Opponent", width: 115),
+    data_table.column("ground", "Ground", width: 155),
+    data_table.column("result", "Result", width: 85),
+    data_table.column("crowd", "Crowd", width: 90, numeric: true),
+  ]
+  live lines = List.filled_by(games.size, i => line_for(i + 1, games[i])).reversed()
+  live table = data_table.table(@lines, line => "{line.number}", @columns, is_paged: false)
+
+  <data_table.Table table={@table} label="Matches" cards={false} class="games">
+    view cell(line, field) {
+      match field {
+        "date" => "{short_date(line.date)}"
+        "result" => <b
+          class.win={line.result.starts_with("W")}
+          class.defeat={line.result.starts_with("L")}
+        >
+          {line.result}
+        </b>
+        "crowd" => "{line.crowd.with_commas()}"
+        else => "{@table.cell_text(line, field)}"
+      }
+    }
+  </data_table.Table>
+}
