@@ -1,3 +1,4 @@
+import widgets/tooltips
 import ./evidence_panel { EvidencePanel }
 import ./fact_list { FactList }
 
@@ -15,5 +16,6 @@ view Page() {
         <EvidencePanel/>
       </div>
     </main>
+    <tooltips.Tooltips/>
   </div>
 }

@@ -13,3 +13,4 @@ blockquote { margin: 0; padding: 0; border: 0; font-size: 1.16rem; }
 .games :global(td), .games :global(th) { height: auto; padding-block: 0.25rem; white-space: nowrap; font-variant-numeric: tabular-nums; }
 b.win { color: var(--win); }
 b.defeat { color: #f08a83; }
+.games :global(tr), .games :global(th) { --row-background: var(--panel); background: var(--panel); }

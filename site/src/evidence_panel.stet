@@ -8,12 +8,14 @@ import ./evidence { Exhibit, Role, title }
 import ./fact_list { Sentence }
 import ./facts { Fact }
 import ./league { Game, short_date }
+import ./wall { Wall }
 import ./wording { scoreline }
 
 pub view EvidencePanel() {
   <section class="panel evidence" id="evidence" aria-label="The evidence">
     if desk.chosen is some(fact) {
       <blockquote aria-live="polite"><Sentence fact={fact}/></blockquote>
+      <Wall fact={fact}/>
       <Exhibits fact={fact} key={fact.id()}/>
     } else {
       <p class="empty">"The matches that prove a sentence will light up here."</p>
@@ -64,8 +66,8 @@ fn line_for(number: Int, game: Game) -> Line {
 // The newest game comes first, so the top row's number is the count in the sentence.
 view GameTable(games: [Game]) {
   live columns = [
-    data_table.column("number", "#", width: 60, numeric: true),
-    data_table.column("date", "Date", width: 115),
+    data_table.column("number", "#", width: 50, numeric: true),
+    data_table.column("date", "Date", width: 145),
     data_table.column("opponent", "Opponent", width: 115),
     data_table.column("ground", "Ground", width: 155),
     data_table.column("result", "Result", width: 85),
