@@ -43,6 +43,7 @@ html, body { background: var(--night); color: var(--text); }
 .panel { min-width: 0; padding: 0.7rem 0.9rem; border: 1px solid var(--line); border-radius: 10px; background: var(--panel); }
 .panel h2 { margin: 0; color: var(--dim); font-size: 0.72rem; font-weight: 700; letter-spacing: 0.09em; text-transform: uppercase; }
 
+.charts { display: grid; grid-template-columns: minmax(0, 5fr) minmax(0, 5fr) minmax(0, 6fr) minmax(0, 8fr); gap: 0.75rem; }
 .findings { display: grid; grid-template-columns: minmax(0, 5fr) minmax(0, 6fr); gap: 0.75rem; height: 40rem; }
 
 /* These light a match up, wherever it's drawn. */

@@ -1,4 +1,5 @@
 import widgets/tooltips
+import ./club_chart { ClubChart }
 import ./evidence_panel { EvidencePanel }
 import ./fact_list { FactList }
 
@@ -11,6 +12,10 @@ view Page() {
       </hgroup>
     </header>
     <main>
+      <div class="charts">
+        <ClubChart side={:team}/>
+        <ClubChart side={:opponent}/>
+      </div>
       <div class="findings">
         <FactList/>
         <EvidencePanel/>
