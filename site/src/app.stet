@@ -2,6 +2,7 @@ import widgets/tooltips
 import ./club_chart { ClubChart }
 import ./evidence_panel { EvidencePanel }
 import ./fact_list { FactList }
+import ./ground_chart { GroundChart }
 
 view Page() {
   <div class="booth dark">
@@ -15,6 +16,7 @@ view Page() {
       <div class="charts">
         <ClubChart side={:team}/>
         <ClubChart side={:opponent}/>
+        <GroundChart/>
       </div>
       <div class="findings">
         <FactList/>

@@ -1,0 +1,37 @@
+import test_tabs { css, open_tab }
+import ./history { all_games }
+
+with test_tabs
+
+test "picking a ground, or a side, becomes a condition of every sentence" {
+  tab = open_tab("/?team=corvale")
+  for (control, words) in [("Saltings", " at Saltings"), ("Away", " away from home")] {
+    tab.click(control)
+    sentences = tab.texts(css(".fact .sentence"))
+    expect not sentences.is_empty() and sentences.all(text => text.contains(words))
+  }
+
+  tab.press_in("Cliff Top", "enter")
+  expect tab.texts(css(".picked")) == ["Corvale", "Cliff Top"]
+  tab.press_in("Cliff Top", "enter")
+  expect tab.texts(css(".picked")) == ["Corvale"]
+}
+
+test "with no club picked, a ground's ring counts each match once, for the home side" {
+  tab = open_tab("/")
+  hosted =
+    all_games().filter(game => game.team == :glasshaven and game.is_home and game.season < 2001)
+  wins = hosted.count(game => game.scored > game.conceded)
+  defeats = hosted.count(game => game.scored < game.conceded)
+  marker = "[aria-label='Kiln Street']"
+  expect tab.attribute(css(marker), "data-tip")
+    == "Kiln Street, Glasshaven: won {wins}, drew {154 - wins - defeats}, lost {defeats}"
+  expect tab.attribute(css("{marker} .win"), "stroke-dasharray") == "{wins} 154"
+  expect tab.attribute(css("{marker} .draw"), "stroke-dasharray") == "{154 - defeats} 154"
+}
+
+test "a ground that had closed, or hadn't opened, has no ring" {
+  tab = open_tab("/?from=2001&to=2008")
+  expect tab.texts(css(".unplayed")) == ["Beacon Park", "Kiln Street"]
+  expect tab.count(css(".ring")) == 12
+}
