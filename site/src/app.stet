@@ -3,6 +3,7 @@ import ./club_chart { ClubChart }
 import ./evidence_panel { EvidencePanel }
 import ./fact_list { FactList }
 import ./ground_chart { GroundChart }
+import ./season_chart { SeasonChart }
 
 view Page() {
   <div class="booth dark">
@@ -17,6 +18,7 @@ view Page() {
         <ClubChart side={:team}/>
         <ClubChart side={:opponent}/>
         <GroundChart/>
+        <SeasonChart/>
       </div>
       <div class="findings">
         <FactList/>

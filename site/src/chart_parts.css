@@ -13,4 +13,9 @@ header small { color: var(--dim); font-size: 0.78rem; }
 .draw { background: var(--draw); }
 .defeat { background: var(--defeat); }
 
+.axis {
+  display: grid; grid-template-columns: repeat(40, minmax(0, 1fr)); justify-items: center;
+  margin-top: 0.15rem; color: var(--dim); font-size: 0.72rem;
+}
+
 @media (prefers-reduced-motion: reduce) { .results i { transition: none; } }

@@ -1,5 +1,6 @@
 // What the linked charts have in common.
 import icons { Icon }
+import ./league { current_season, first_season }
 import ./tallies { Tally }
 
 // `picked` names the chart's part of the selection, if there is one, on a button that clears it.
@@ -27,4 +28,13 @@ pub view ResultBar(tally: Tally, is_upright: Bool = false) {
     <i class="draw" style.flex-grow="{tally.draws}"></i>
     <i class="defeat" style.flex-grow="{tally.defeats}"></i>
   </span>
+}
+
+// The years under a chart that has a column for each season.
+pub view SeasonAxis() {
+  <div class="axis" aria-hidden="true">
+    for season in first_season..=current_season if season % 5 == 0 {
+      <span style.grid-column="{season - first_season + 1}">"{season}"</span>
+    }
+  </div>
 }

@@ -10,7 +10,7 @@ pub fn Tally.played(self) -> Int { Int(@wins) + @draws + @defeats }
 pub fn Tally.words(self) -> Text { "won {@wins}, drew {@draws}, lost {@defeats}" }
 
 // Where a selection takes both sides of a match, it's counted once, as the home side saw it.
-pub fn is_two_sided(selection: Selection) -> Bool {
+fn is_two_sided(selection: Selection) -> Bool {
   selection.team is none and selection.opponent is none and selection.venue is :anywhere | :at(_)
 }
 

@@ -4,8 +4,7 @@ figcaption {
   color: var(--dim); font-size: 0.78rem;
 }
 
-.wall, .axis { display: grid; grid-template-columns: repeat(40, minmax(0, 1fr)); gap: 2px; }
-.wall { grid-template-rows: repeat(22, 6px); }
+.wall { display: grid; grid-template-columns: repeat(40, minmax(0, 1fr)); gap: 2px; grid-template-rows: repeat(22, 6px); }
 .wall i { border-radius: 1.5px; background: color-mix(in srgb, var(--result) 50%, var(--panel)); transition: background 0.3s, box-shadow 0.3s; }
 .wall i:hover { outline: 1px solid white; }
 .win { --result: var(--win); }
@@ -13,7 +12,5 @@ figcaption {
 .defeat { --result: var(--defeat); }
 .wall .left-out { background: var(--raised); }
 .wall i:not(.lit-none) { z-index: 1; background: var(--light); }
-
-.axis { margin-top: 0.15rem; color: var(--dim); font-size: 0.72rem; justify-items: center; }
 
 @media (prefers-reduced-motion: reduce) { .wall i { transition: none; } }

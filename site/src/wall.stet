@@ -1,9 +1,10 @@
 // Every match that the chosen fact's team has played: a column for each season, and a row for each
 // round. The evidence is lit, and games that the sentence's conditions leave out are dark.
+import ./chart_parts { SeasonAxis }
 import ./desk
 import ./evidence { roles_by_match }
 import ./facts { Fact }
-import ./league { Game, current_season, first_season, short_date }
+import ./league { Game, first_season, short_date }
 import ./wording { result_words }
 
 pub view Wall(fact: Fact) {
@@ -37,14 +38,6 @@ pub view Wall(fact: Fact) {
   </figure>
 }
 
-pub fn describe(game: Game) -> Text {
+fn describe(game: Game) -> Text {
   "{short_date(game.date)}: {result_words(game, true)} at {game.ground.title}"
-}
-
-pub view SeasonAxis() {
-  <div class="axis" aria-hidden="true">
-    for season in first_season..=current_season if season % 5 == 0 {
-      <span style.grid-column="{season - first_season + 1}">"{season}"</span>
-    }
-  </div>
 }
