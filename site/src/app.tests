@@ -44,3 +44,10 @@ test "a selection with no matches says so, and offers a way out" {
   tab.click("Search the whole league")
   expect tab.count(css(".fact")) == 25
 }
+
+test "the best of a span isn't labeled as the club's record" {
+  tab = open_tab("/?team=elmsworth&from=2000&to=2010")
+  labels = tab.texts(css(".record"))
+  expect labels.has("Unmatched in this span") and labels.has("Joint top in this span")
+  expect not labels.any(label => label.contains("record"))
+}

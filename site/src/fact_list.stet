@@ -72,7 +72,7 @@ view Tags(fact: Fact) {
       "Rarity"
       for star in 1..=5 { <i class.on={star <= fact.stars()}></i> }
     </span>
-    if fact.record_label() is some(label) { <span class="record">{label}</span> }
+    if fact.honor() is some(honor) { <span class="record">{honor.title}</span> }
   </span>
 }
 

@@ -3,7 +3,7 @@ import ./findings { Finding, Topic, find, is_true_of }
 import ./league { Game }
 import ./marks { Mark }
 import ./rarity { Odds }
-import ./scope { Scope }
+import ./scope { Scope, Seasons }
 
 // Rarity is counted in tenths of a bit, so a hedge costs as much as being eight times as common.
 pub const hedge_cost = 30
@@ -77,17 +77,24 @@ pub fn Fact.score(self) -> Int { @rarity - hedge_cost * @hedges() }
 // Rarity as a rating from 1 to 5.
 pub fn Fact.stars(self) -> Int { (1 + @rarity / 30).clamp(1, 5) }
 
-// A run that has lasted since the first game has had no record to beat, so it gets no label.
-pub fn Fact.record_label(self) -> Str? {
-  claim if result == "Outright record" { @finding.standing() == :record }
+pub table Honor      | title: Str {
+  outright_record    | "Outright record"
+  equals_record      | "Equals record"
+  best_in_span       | "Unmatched in this span"
+  joint_best_in_span | "Joint top in this span"
+}
 
-  if @finding.topic is :first(_) or @finding.mark.to - @finding.mark.from == @games.size {
-    return none
-  }
+// The best of a few seasons isn't the club's record, and a run that covers every game has had no
+// record to beat.
+pub fn Fact.honor(self) -> Honor? {
+  claim if result is some(:outright_record | :best_in_span) { @finding.standing() == :record }
+  claim if result is some(:outright_record | :equals_record) { @scope.seasons == (Seasons {}) }
 
+  if @finding.topic is :first(_) or @counted().size == @games.size { return none }
+  is_all_time = @scope.seasons == (Seasons {})
   match @finding.standing() {
-    :record => "Outright record"
-    :equals_record => "Equals record"
+    :record => if is_all_time { :outright_record } else { :best_in_span }
+    :equals_record => if is_all_time { :equals_record } else { :joint_best_in_span }
     else => none
   }
 }
