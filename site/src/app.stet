@@ -2,6 +2,7 @@ import widgets/tooltips
 import ./club_chart { ClubChart }
 import ./evidence_panel { EvidencePanel }
 import ./fact_list { FactList }
+import ./fixtures { Fixtures }
 import ./ground_chart { GroundChart }
 import ./season_chart { SeasonChart }
 
@@ -12,6 +13,7 @@ view Page() {
         <h1>"Facts for the Commentator"</h1>
         <p>"Merrow Isle League, 1987/88 to today"</p>
       </hgroup>
+      <Fixtures/>
     </header>
     <main>
       <div class="charts">
