@@ -1,5 +1,7 @@
+import widgets/toasts
 import widgets/tooltips
 import ./club_chart { ClubChart }
+import ./cue_sheet { CueSheet }
 import ./evidence_panel { EvidencePanel }
 import ./fact_list { FactList }
 import ./fixtures { Fixtures }
@@ -14,6 +16,9 @@ view Page() {
         <p>"Merrow Isle League, 1987/88 to today"</p>
       </hgroup>
       <Fixtures/>
+      <div class="row tools">
+        <CueSheet/>
+      </div>
     </header>
     <main>
       <div class="charts">
@@ -28,5 +33,6 @@ view Page() {
       </div>
     </main>
     <tooltips.Tooltips/>
+    <toasts.ToastList/>
   </div>
 }

@@ -16,6 +16,7 @@ li.chosen { background: color-mix(in srgb, var(--proof) 9%, var(--panel)); box-s
   width: 100%; padding: 0.8rem 3rem 0.8rem 1rem; border-radius: 0; outline-offset: -2px;
   text-align: start; white-space: normal;
 }
+.corner { position: absolute; inset: 0.6rem 0.5rem auto auto; }
 .rank { color: var(--dim); font-weight: 700; font-variant-numeric: tabular-nums; }
 .chosen .rank { color: var(--proof); }
 

@@ -1,9 +1,10 @@
 // The ranked list of things to say.
 import widgets/tabs
+import ./cue_sheet { PinButton }
 import ./desk
 import ./facts { Fact, Kind, kind_of }
 import ./scope { Selection }
-import ./sentences { sentence }
+import ./sentences { say, sentence }
 
 const kinds: List<Kind?> = [none, :streak, :record, :first]
 
@@ -44,6 +45,7 @@ view Row(fact: Fact, rank: Int) {
       <Sentence fact={fact}/>
       <Tags fact={fact}/>
     </button>
+    <PinButton line={say(fact)} label="Pin fact {rank}" class="corner"/>
   </li>
 }
 

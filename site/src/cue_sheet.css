@@ -1,0 +1,8 @@
+.pin { background: none; color: var(--dim); }
+.pin[aria-pressed="true"] { color: var(--proof); }
+.pin[aria-pressed="true"] :global(svg) { fill: currentColor; }
+
+.cues { width: min(34rem, 100vw); max-width: 100vw; }
+ol { margin: 0; padding: 0; outline: none; list-style: none; }
+li { display: flex; align-items: start; gap: 0.75rem; padding-block: 0.9rem; border-top: 1px solid var(--line); }
+.cue { flex: 1; margin: 0; font-family: var(--font-speech); font-size: 1.3rem; line-height: 1.4; }

@@ -1,0 +1,86 @@
+// The lines that she has put by for the commentator. They're kept in the browser as plain text,
+// which is safe to do because a sentence carries all of its conditions.
+import icons { Icon }
+import storage
+import widgets/dialog
+import widgets/toasts
+
+live cues = storage.slot("cue-sheet", List<Text>())
+
+pub fn toggle_cue(line: Text) {
+  @cues.change(lines => if lines.has(line) {
+    lines.retain(other => other != line)
+  } else {
+    lines.push(line)
+  })
+}
+
+pub action copy_text(text: Text) {
+  queue if running
+
+  if await Clipboard.write(text) {
+    toasts.show("Copied", kind: :success)
+  } else {
+    toasts.show("This browser wouldn’t copy it.", kind: :error)
+  }
+}
+
+pub view PinButton(line: Text, label: Str, ...button) {
+  <button
+    class="ghost icon pin"
+    aria-label={label}
+    aria-pressed={@cues.value.has(line)}
+    data-tip={if @cues.value.has(line) { "Take off the cue sheet" } else { "Pin to the cue sheet" }}
+    on.click={toggle_cue(line)}
+    ...
+  >
+    <Icon name={icons.pin}/>
+  </button>
+}
+
+pub view CueSheet() {
+  var is_open = false
+
+  <button aria-label="Cue sheet" on.click={@is_open = true}>
+    <Icon name={icons.mic}/>
+    <span class="wide-only">"Cue sheet"</span>
+    <span class="badge cue-count">"{@cues.value.size}"</span>
+  </button>
+  if @is_open {
+    <dialog.Sheet
+      side={:right}
+      aria-label="Your cue sheet"
+      class="cues"
+      on.close={@is_open = false}
+    >
+      <h2>"Cue sheet"</h2>
+      <Lines/>
+      <footer>
+        <button
+          class="primary"
+          disabled={@cues.value.is_empty()}
+          on.click={copy_text(@cues.value.join("\n"))}
+        >
+          "Copy all"
+        </button>
+        <button on.click={@is_open = false}>"Close"</button>
+      </footer>
+    </dialog.Sheet>
+  }
+}
+
+view Lines() {
+  if @cues.value.is_empty() {
+    <p class="empty">"Pin a sentence, and it will wait here until it’s needed."</p>
+  }
+  <ol tabindex="-1">
+    for i, line in @cues.value key i {
+      <li>
+        <p class="cue">{line}</p>
+        <button class="ghost icon" aria-label="Remove line {i + 1}" on.click={toggle_cue(line)}>
+          <Icon name={icons.x}/>
+        </button>
+      </li>
+    }
+  </ol>
+}

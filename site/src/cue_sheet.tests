@@ -1,0 +1,36 @@
+import test_tabs { css, open_tab }
+
+with test_tabs
+
+test "pinned lines outlast the selection and a reload, and are copied in order" {
+  tab = open_tab("/")
+  sentences = tab.texts(css(".fact .sentence"))
+  tab.click("Pin fact 3")
+  tab.click("Pin fact 1")
+  tab.click("Corvale")
+  tab.reload()
+  expect tab.texts(css(".cue-count")) == ["2"]
+  tab.click("Cue sheet")
+  expect tab.texts(css(".cue")) == [sentences[2], sentences[0]]
+  tab.click("Copy all")
+  expect tab.copied() == "{sentences[2]}\n{sentences[0]}"
+  tab.click("Remove line 1")
+  expect tab.texts(css(".cue")) == [sentences[0]]
+}
+
+test "pinning twice takes a line off, and an empty sheet says what it's for" {
+  tab = open_tab("/")
+  tab.click("Pin fact 2")
+  expect tab.attribute("Pin fact 2", "aria-pressed") == "true"
+  tab.click("Pin fact 2")
+  tab.click("Cue sheet")
+  expect tab.is_visible("Pin a sentence, and it will wait here until it’s needed.")
+  expect tab.is_disabled("Copy all")
+}
+
+test "two tabs share one sheet" {
+  (one, other) = (open_tab("/"), open_tab("/?team=corvale"))
+  one.click("Pin fact 1")
+  other.click("Pin fact 1")
+  expect one.texts(css(".cue-count")) == ["2"] and other.texts(css(".cue-count")) == ["2"]
+}
