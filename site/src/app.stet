@@ -1,6 +1,8 @@
+import icons { Icon }
 import widgets/toasts
 import widgets/tooltips
 import ./club_chart { ClubChart }
+import ./commands
 import ./cue_sheet { CueSheet }
 import ./evidence_panel { EvidencePanel }
 import ./fact_list { FactList }
@@ -9,7 +11,7 @@ import ./ground_chart { GroundChart }
 import ./season_chart { SeasonChart }
 
 view Page() {
-  <div class="booth dark">
+  <div class="booth dark" on.keydown={commands.press(event)}>
     <header class="masthead">
       <hgroup>
         <h1>"Facts for the Commentator"</h1>
@@ -18,6 +20,14 @@ view Page() {
       <Fixtures/>
       <div class="row tools">
         <CueSheet/>
+        <button
+          class="ghost icon"
+          aria-label="Help"
+          data-tip="How it works"
+          on.click={commands.open_help()}
+        >
+          <Icon name={icons.info}/>
+        </button>
       </div>
     </header>
     <main>
@@ -32,6 +42,7 @@ view Page() {
         <EvidencePanel/>
       </div>
     </main>
+    <commands.Help/>
     <tooltips.Tooltips/>
     <toasts.ToastList/>
   </div>

@@ -1,0 +1,27 @@
+import test_tabs { css, open_tab }
+
+with test_tabs
+
+test "the keys move through the list, stop at its top, and pin and copy what's chosen" {
+  tab = open_tab("/?team=corvale")
+  for key in ["k", "j", "j", "j", "k", "p", "c"] { tab.press(key) }
+  third = tab.texts(css("#fact-3 .sentence"))
+  expect tab.texts(css("blockquote")) == third and tab.copied() == third[0]
+  expect tab.attribute("Pin fact 3", "aria-pressed") == "true"
+  tab.press("x")
+  expect tab.count(css(".picked")) == 0 and tab.texts(css(".chosen .rank")) == ["1"]
+}
+
+test "with nothing listed, the keys do nothing" {
+  tab = open_tab("/?team=corvale&opponent=fennick&venue=saltings")
+  for key in ["j", "k", "p", "c"] { tab.press(key) }
+  expect tab.texts(css(".cue-count")) == ["0"]
+}
+
+test "the help lists the keys" {
+  tab = open_tab("/")
+  tab.press("?")
+  expect tab.is_visible("Next sentence")
+  tab.click("Close")
+  expect not tab.is_visible("Next sentence")
+}
