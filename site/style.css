@@ -28,6 +28,8 @@
   --card: var(--panel);
   --popover: var(--raised);
   --border: var(--line);
+  --secondary: var(--line);
+  --muted: var(--raised);
   --muted-foreground: var(--dim);
 }
 
@@ -37,6 +39,7 @@ html, body { background: var(--night); color: var(--text); }
 .booth main { display: grid; grid-template-columns: minmax(0, 1fr); gap: 0.75rem; }
 
 .masthead { display: flex; flex-wrap: wrap; align-items: center; gap: 0.5rem 1.5rem; margin-bottom: 0.75rem; }
+.masthead hgroup { flex: 1 1 auto; }
 .masthead h1 { margin: 0; color: white; font-family: var(--font-speech); font-size: 1.35rem; }
 .masthead p { margin: 0; color: var(--dim); font-size: 0.8rem; }
 
@@ -44,7 +47,23 @@ html, body { background: var(--night); color: var(--text); }
 .panel h2 { margin: 0; color: var(--dim); font-size: 0.72rem; font-weight: 700; letter-spacing: 0.09em; text-transform: uppercase; }
 
 .charts { display: grid; grid-template-columns: minmax(0, 5fr) minmax(0, 5fr) minmax(0, 6fr) minmax(0, 8fr); gap: 0.75rem; }
-.findings { display: grid; grid-template-columns: minmax(0, 5fr) minmax(0, 6fr); gap: 0.75rem; height: 40rem; }
+.findings { display: grid; grid-template-columns: minmax(0, 5fr) minmax(0, 6fr); gap: 0.75rem; }
+
+/* On a desk, everything fits in the window and the two lists scroll inside it. */
+.findings { height: max(32rem, 100dvh - 25.2rem); }
+
+/* On a smaller screen, the charts become a row to swipe through. */
+@media (max-width: 1100px) {
+  .charts { grid-template-columns: repeat(4, min(22rem, 88%)); overflow-x: auto; scroll-snap-type: x proximity; }
+  .charts > * { scroll-snap-align: center; }
+}
+
+@media (max-width: 800px) {
+  .booth { padding-inline: 0.6rem; }
+  .masthead { column-gap: 0.5rem; }
+  .masthead h1 { font-size: 1.2rem; }
+  .findings { grid-template-columns: minmax(0, 1fr); grid-template-rows: 27rem 44rem; height: auto; }
+}
 
 /* These light a match up, wherever it's drawn. */
 .lit-proof, .lit-ending { --light: var(--proof); }

@@ -15,7 +15,7 @@ view Page() {
     <header class="masthead">
       <hgroup>
         <h1>"Facts for the Commentator"</h1>
-        <p>"Merrow Isle League, 1987/88 to today"</p>
+        <p>"Click a chart to find something to say"</p>
       </hgroup>
       <Fixtures/>
       <div class="row tools">

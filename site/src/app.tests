@@ -1,4 +1,4 @@
-import test_tabs { css, open_tab }
+import test_tabs { css, open_tab, wait }
 import ./fact_checker { check_sentence }
 import ./history { all_games }
 
@@ -50,4 +50,19 @@ test "the best of a span isn't labeled as the club's record" {
   labels = tab.texts(css(".record"))
   expect labels.has("Unmatched in this span") and labels.has("Joint top in this span")
   expect not labels.any(label => label.contains("record"))
+}
+
+test "on a phone the page fits, and choosing a sentence brings its evidence into view" {
+  tab = open_tab("/")
+  tab.resize(390, 800)
+  expect not tab.overflows_horizontally(css("html"))
+  tab.click(css("#fact-2"))
+  wait(1s)
+  wall = tab.bounding_box(css(".wall"))
+  expect wall.y >= 0.0 and wall.y + wall.height <= 800.0
+}
+
+test "clicking about at random never breaks the page" {
+  set_time_limit(120s)
+  open_tab("/").run_random_steps(40)
 }

@@ -53,7 +53,9 @@ pub view Help() {
         "A hedge is anything underlined: a condition, an “at least” or a “joint”. Leave one out on air "
         "and the line may be false. Rare feats rank high, and each hedge pulls a line down."
       </p>
-      <p>"The league is made up. “On record” means since its books begin, in 1987/88."</p>
+      <p>
+        "The Merrow Isle League is made up. “On record” means since its books begin, in 1987/88."
+      </p>
       <shortcuts.Sheet commands={commands}/>
       <footer><button on.click={@is_help_open = false}>"Close"</button></footer>
     </dialog.Dialog>

@@ -76,7 +76,7 @@ view Lines() {
   <ol tabindex="-1">
     for i, line in @cues.value key i {
       <li>
-        <p class="cue">{line}</p>
+        <div class="cue">{line}</div>
         <button class="ghost icon" aria-label="Remove line {i + 1}" on.click={toggle_cue(line)}>
           <Icon name={icons.x}/>
         </button>

@@ -10,7 +10,7 @@ blockquote { margin: 0; padding: 0; border: 0; font-size: 1.16rem; }
 .listing { display: flex; flex: 1; min-height: 0; margin: -0.5rem -1rem 0; padding: 0; }
 .games { flex: 1; max-height: 100%; border: 0; border-radius: 0; }
 .games :global(:is(td, th):last-child) { padding-inline-end: 1rem; }
-.games :global(td), .games :global(th) { height: auto; padding-block: 0.25rem; white-space: nowrap; font-variant-numeric: tabular-nums; }
+.games :global(td), .games :global(th) { height: auto; padding: 0.25rem 0.5rem; white-space: nowrap; font-variant-numeric: tabular-nums; }
 b.win { color: var(--win); }
 b.defeat { color: #f08a83; }
 .games :global(tr), .games :global(th) { --row-background: var(--panel); background: var(--panel); }

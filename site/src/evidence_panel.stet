@@ -67,11 +67,11 @@ fn line_for(number: Int, game: Game) -> Line {
 view GameTable(games: [Game]) {
   live columns = [
     data_table.column("number", "#", width: 50, numeric: true),
-    data_table.column("date", "Date", width: 145),
-    data_table.column("opponent", "Opponent", width: 115),
-    data_table.column("ground", "Ground", width: 155),
-    data_table.column("result", "Result", width: 85),
-    data_table.column("crowd", "Crowd", width: 90, numeric: true),
+    data_table.column("date", "Date", width: 112),
+    data_table.column("result", "Result", width: 78),
+    data_table.column("opponent", "Opponent", width: 105),
+    data_table.column("ground", "Ground", width: 150),
+    data_table.column("crowd", "Crowd", width: 85, numeric: true),
   ]
   live lines = List.filled_by(games.size, i => line_for(i + 1, games[i])).reversed()
   live table = data_table.table(@lines, line => "{line.number}", @columns, is_paged: false)

@@ -14,9 +14,9 @@ test "the table lists exactly the games that the sentence counts, newest first" 
     expect tab.texts(css("tbody td"))[6 * i..6 * i + 6] == [
       "{10 - i}",
       short_date(game.date),
+      "L {game.scored}–{game.conceded}",
       "Glasshaven",
       "{game.ground.title} ({if game.ground == :saltings { "H" } else { "A" }})",
-      "L {game.scored}–{game.conceded}",
       Int(game.crowd).with_commas(),
     ]
   }

@@ -35,18 +35,19 @@ view Row(fact: Fact, rank: Int) {
   live is_chosen = desk.chosen?.id() == fact.id()
 
   <li class.chosen={@is_chosen}>
-    <button
-      class="plain fact"
-      id="fact-{rank}"
-      aria-pressed={@is_chosen}
-      on.click={desk.choose(fact.id())}
-    >
+    <button class="plain fact" id="fact-{rank}" aria-pressed={@is_chosen} on.click={choose(fact)}>
       <span class="rank">"{rank}"</span>
       <Sentence fact={fact}/>
       <Tags fact={fact}/>
     </button>
     <PinButton line={say(fact)} label="Pin fact {rank}" class="corner"/>
   </li>
+}
+
+// On a phone the evidence is below the list, where she wouldn't see it light up.
+fn choose(fact: Fact) {
+  desk.choose(fact.id())
+  if Window.matches_media("(max-width: 800px)") { Window.scroll_into_view("evidence") }
 }
 
 // Each hedge is underlined, so that she can see at a glance what she mustn't leave out.

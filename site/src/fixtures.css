@@ -9,3 +9,5 @@
 .fixture[aria-pressed="true"] { border-color: var(--proof); color: var(--proof); }
 b { border-bottom: 2px solid; letter-spacing: 0.03em; }
 small { color: var(--dim); }
+
+@media (max-width: 1250px) { .fixtures { order: 1; flex-basis: 100%; } }
