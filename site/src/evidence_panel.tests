@@ -28,7 +28,7 @@ test "the table lists exactly the games that the sentence counts, newest first" 
 test "choosing another sentence shows its evidence, starting from its proof" {
   tab = open_tab("/")
   tab.click("Just before 1 match")
-  tab.click(css("#fact-3"))
-  expect tab.texts(css("blockquote")) == tab.texts(css("#fact-3 .sentence"))
+  tab.click(css("#fact-5"))
+  expect tab.texts(css("blockquote")) == tab.texts(css("#fact-5 .sentence"))
   expect tab.texts(css(".evidence [aria-selected=true]")) == ["The run 21 matches"]
 }

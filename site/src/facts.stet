@@ -5,8 +5,8 @@ import ./marks { Mark }
 import ./rarity { Odds }
 import ./scope { Scope, Seasons }
 
-// Rarity is counted in tenths of a bit, so a hedge costs as much as being eight times as common.
-pub const hedge_cost = 30
+// Rarity is counted in tenths of a bit, so a hedge costs as much as being 32 times as common.
+const hedge_cost = 50
 
 // Only this file can make a Fact, so the page can't be handed one that's false.
 pub type Fact {

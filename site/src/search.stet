@@ -1,5 +1,5 @@
 // Searches a selection for facts that are worth saying, and puts the best first.
-import ./facts { Fact, Kind, facts_in, hedge_cost, kind_of }
+import ./facts { Fact, Kind, facts_in, kind_of }
 import ./feats { Feat, Measure }
 import ./findings { Topic }
 import ./league { Game }
@@ -11,8 +11,10 @@ const shortest_run = 3
 // A best of fewer games than this isn't much of a record.
 const fewest_games_for_a_record = 5
 
-// News has to be this rare, after it has paid for any conditions that the search added.
+// News has to be this rare. Trying many conditions is bound to turn something up, so each one that
+// the search adds raises the bar.
 const least_rarity = 25
+const rarity_per_condition = 30
 
 const news_topics: List<Topic> = Feat.all.map(feat => Topic.first(feat))
   + Feat.all.filter(feat => feat != :scored_under_three).map(feat => Topic.streak(feat))
@@ -59,7 +61,7 @@ spec fn outshines(one: Fact, other: Fact) -> Bool {
 }
 
 fn is_worth_saying(fact: Fact, added_conditions: Int) -> Bool {
-  is_rare = fact.rarity >= least_rarity + hedge_cost * added_conditions
+  is_rare = fact.rarity >= least_rarity + rarity_per_condition * added_conditions
   is_long = fact.finding.mark.size >= shortest_run
   has_rivals = fact.games.size >= fewest_games_for_a_record
   match fact.finding.topic {

@@ -32,3 +32,9 @@ test "the whole league has a full list of each kind" (kind: Kind) {
   facts = listed(all_games(), Selection {}, kind)
   expect facts.size >= 10 and facts.all(fact => kind_of(fact.finding.topic) == kind)
 }
+
+test "a run that needs no hedge goes above a somewhat rarer one that does" {
+  facts = listed(all_games(), Selection { team: :dunmarrow }, none)
+  expect facts[1].hedges() == 0
+  expect facts[2..].any(fact => fact.hedges() == 1 and fact.rarity > facts[1].rarity)
+}
