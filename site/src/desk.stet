@@ -7,7 +7,7 @@ import ./facts { Fact, FactId, Kind }
 import ./history
 import ./rarity { Odds }
 import ./scope { Selection }
-import ./search { search, shortlist }
+import ./search { search }
 
 const facts_listed = 25
 
@@ -18,8 +18,8 @@ pub live selection = selection_from(name => router.query(name))
 pub var kind: Kind? = none
 var chosen_id: FactId? = none
 
-live ranked = search(@games, @odds, @selection)
-pub live listed = shortlist(@ranked, @kind, facts_listed)
+live ranking = search(@games, @odds, @selection)
+pub live listed = @ranking.shortlist(@kind, facts_listed)
 
 // The best fact stands in whenever the one that she chose isn't on the list.
 pub live chosen: Fact? = @listed.first_where(fact => fact.id() == @chosen_id) else @listed.first()

@@ -28,9 +28,11 @@ const all_topics: List<Topic> = news_topics
   ]
   + Measure.all.map(measure => Topic.biggest(measure))
 
-pub fn search(all: [Game], odds: Odds, selection: Selection) -> List<Fact> {
-  claim every fact in result { is_within(fact.scope, selection) and fact.is_drawn_from(all) }
-  claim is_ranked(result)
+pub type Ranking { pub readonly facts: List<Fact> }
+  claim is_ranked(@facts)
+
+pub fn search(all: [Game], odds: Odds, selection: Selection) -> Ranking {
+  claim every fact in result.facts { is_within(fact.scope, selection) and fact.is_drawn_from(all) }
 
   var found = List<Fact>()
   for scope in selection.scopes() {
@@ -44,7 +46,7 @@ pub fn search(all: [Game], odds: Odds, selection: Selection) -> List<Fact> {
   }
 
   found.sort_by(fact => -fact.score())
-  found
+  Ranking { facts: found }
 }
 
 // A fact is never below another that's no rarer and needs more hedging, or that's commoner and
@@ -73,16 +75,15 @@ fn is_worth_saying(fact: Fact, added_conditions: Int) -> Bool {
 }
 
 // The best facts of a kind, or of every kind, leaving out any that only repeats a better one.
-pub fn shortlist(ranked: [Fact], kind: Kind?, limit: Size) -> List<Fact> {
-  proved require is_ranked(ranked)
+pub fn Ranking.shortlist(self, kind: Kind?, limit: Size) -> List<Fact> {
   claim result.size <= limit and is_ranked(result)
-  claim every fact in result { ranked.has(fact) }
+  claim every fact in result { @facts.has(fact) }
 
   var kept = List<Fact>()
-  for at, fact in ranked {
+  for at, fact in @facts {
     invariant kept.size <= limit and is_ranked(kept)
     invariant every earlier in kept {
-      any i in 0..at { ranked[i] == earlier }
+      any i in 0..at { @facts[i] == earlier }
     }
 
     if kept.size == limit { break }

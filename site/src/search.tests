@@ -2,7 +2,7 @@ import ./history { all_games }
 import ./samples { with_form }
 
 fn listed(games: [Game], selection: Selection, kind: Kind?) -> List<Fact> {
-  shortlist(search(games, Odds(all_games()), selection), kind, 30)
+  search(games, Odds(all_games()), selection).shortlist(kind, 30)
 }
 
 test "each streak is said once, with the fewest conditions and from one side" {

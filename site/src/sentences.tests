@@ -62,7 +62,7 @@ test "every condition is stated, and a span that's over puts the sentence in the
 }
 
 fn check_every_fact(games: [Game], odds: Odds, selection: Selection) -> Int {
-  facts = search(games, odds, selection)
+  facts = search(games, odds, selection).facts
   for fact in facts {
     check_sentence(say(fact), games)
     expect games_described(say(fact), games) == fact.games[..]
