@@ -1,17 +1,24 @@
 // The lines that she has put by for the commentator. They're kept in the browser as plain text,
 // which is safe to do because a sentence carries all of its conditions.
 import icons { Icon }
+import json { Json }
 import storage
 import widgets/dialog
 import widgets/toasts
 
-live cues = storage.slot("cue-sheet", List<Text>())
+data Cues { lines: List<Text> = [] }
+Cues is Json
+
+live cues = storage.slot("cue-sheet", Cues {})
+live lines = @cues.value.lines
 
 pub fn toggle_cue(line: Text) {
-  @cues.change(lines => if lines.has(line) {
-    lines.retain(other => other != line)
-  } else {
-    lines.push(line)
+  @cues.change(saved => {
+    if saved.lines.has(line) {
+      saved.lines.retain(other => other != line)
+    } else {
+      saved.lines.push(line)
+    }
   })
 }
 
@@ -29,8 +36,8 @@ pub view PinButton(line: Text, label: Str, ...button) {
   <button
     class="ghost icon pin"
     aria-label={label}
-    aria-pressed={@cues.value.has(line)}
-    data-tip={if @cues.value.has(line) { "Take off the cue sheet" } else { "Pin to the cue sheet" }}
+    aria-pressed={@lines.has(line)}
+    data-tip={if @lines.has(line) { "Take off the cue sheet" } else { "Pin to the cue sheet" }}
     on.click={toggle_cue(line)}
     ...
   >
@@ -44,7 +51,7 @@ pub view CueSheet() {
   <button aria-label="Cue sheet" on.click={@is_open = true}>
     <Icon name={icons.mic}/>
     <span class="wide-only">"Cue sheet"</span>
-    <span class="badge cue-count">"{@cues.value.size}"</span>
+    <span class="badge cue-count">"{@lines.size}"</span>
   </button>
   if @is_open {
     <dialog.Sheet
@@ -58,8 +65,8 @@ pub view CueSheet() {
       <footer>
         <button
           class="primary"
-          disabled={@cues.value.is_empty()}
-          on.click={copy_text(@cues.value.join("\n"))}
+          disabled={@lines.is_empty()}
+          on.click={copy_text(@lines.join("\n"))}
         >
           "Copy all"
         </button>
@@ -70,11 +77,11 @@ pub view CueSheet() {
 }
 
 view Lines() {
-  if @cues.value.is_empty() {
+  if @lines.is_empty() {
     <p class="empty">"Pin a sentence, and it will wait here until it’s needed."</p>
   }
   <ol tabindex="-1">
-    for i, line in @cues.value key i {
+    for i, line in @lines key i {
       <li>
         <div class="cue">{line}</div>
         <button class="ghost icon" aria-label="Remove line {i + 1}" on.click={toggle_cue(line)}>

@@ -1,4 +1,4 @@
-import test_tabs { BrowserTab, css, open_tab }
+import test_tabs { BrowserTab, css, open_blank_tab, open_tab }
 import ./history { all_games }
 
 with test_tabs
@@ -52,4 +52,15 @@ test "the columns and the legend count the selected team's results" {
   expect tab.texts(css(".legend")) == ["Harrowby won {wins} drew {draws} lost {22 - wins - draws}"]
   expect tab.attribute(css(".season.selected"), "data-tip")
     == "1990/91: won {wins}, drew {draws}, lost {22 - wins - draws}"
+}
+
+test "a swipe that the browser takes over for scrolling picks nothing" {
+  tab = open_blank_tab()
+  tab.add_touch_screen()
+  tab.visit("/")
+  tab.finger_down(css(".seasons"), offset_of(tab, 2000), 120.0)
+  expect tab.texts(css(".picked")) == ["2000/01"]
+  tab.finger_move(css(".seasons"), offset_of(tab, 2000), 10.0)
+  tab.finger_up()
+  expect tab.count(css(".picked")) == 0 and not tab.address().contains("from=")
 }
