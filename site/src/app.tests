@@ -66,3 +66,12 @@ test "clicking about at random never breaks the page" {
   set_time_limit(120s)
   open_tab("/").run_random_steps(40)
 }
+
+test "the rarity meter is full for a 31-match run, and lowest for an old record" {
+  tab = open_tab("/")
+  expect tab.count(css("#fact-1 .rarity .on")) == 5
+  tab.visit("/?team=brackwater&venue=kiln_street")
+  at = tab.texts(css(".fact .sentence")).find_where(text => text.contains("is still"))
+    else panic("an old record is listed")
+  expect tab.count(css("#fact-{at + 1} .rarity .on")) == 1
+}

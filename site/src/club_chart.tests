@@ -45,3 +45,16 @@ test "an opponent's bar has the team's results against them, in the rest of the 
 
   expect tab.texts(css("[aria-label='Against Corvale'] .share")) == ["–"]
 }
+
+test "a team's bar follows the other charts" {
+  tab = open_tab("/?team=corvale&opponent=harrowby&venue=home&from=2000&to=2009")
+  wins = all_games().count(game => {
+    game.team == :fennick
+      and game.opponent == :harrowby
+      and game.is_home
+      and 2000 <= game.season <= 2009
+      and game.scored > game.conceded
+  })
+
+  expect tab.texts(css(".team-bars [aria-label=Fennick] .share")) == ["{10 * wins}%"]
+}

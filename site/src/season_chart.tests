@@ -64,3 +64,14 @@ test "a swipe that the browser takes over for scrolling picks nothing" {
   tab.finger_up()
   expect tab.count(css(".picked")) == 0 and not tab.address().contains("from=")
 }
+
+test "the legend says whose results they are, and counts each match once" {
+  hosted = all_games().filter(game => game.is_home)
+  wins = hosted.count(game => game.scored > game.conceded).with_commas()
+  draws = hosted.count(game => game.scored == game.conceded).with_commas()
+  defeats = hosted.count(game => game.scored < game.conceded).with_commas()
+  tab = open_tab("/")
+  expect tab.texts(css(".legend")) == ["Home sides won {wins} drew {draws} lost {defeats}"]
+  tab.click("Away")
+  expect tab.texts(css(".legend")) == ["Away sides won {defeats} drew {draws} lost {wins}"]
+}
