@@ -65,6 +65,8 @@ fn runs(feat: Feat, games: [Game]) -> List<Mark> {
     // The run in progress is `games[from..at]`, and `found` has all that ended before it.
     invariant from <= at and every i in from..at { feat.holds(games[i]) }
     invariant from == 0 or not feat.holds(games[from - 1])
+
+    // What has been found so far is real, complete and in order.
     invariant every mark in found { is_run(feat, games, mark) and mark.to < from }
     invariant every mark: Mark {
       if is_run(feat, games, mark) and mark.from < from { found.has(mark) }

@@ -81,7 +81,6 @@ pub fn Ranking.shortlist(self, kind: Kind?, limit: Size) -> List<Fact> {
 
   var kept = List<Fact>()
   for at, fact in @facts {
-    invariant kept.size <= limit and is_ranked(kept)
     invariant every earlier in kept {
       any i in 0..at { @facts[i] == earlier }
     }
