@@ -3,6 +3,5 @@
 .pin[aria-pressed="true"] :global(svg) { fill: currentColor; }
 
 .cues { width: min(34rem, 100vw); max-width: 100vw; }
-ol { margin: 0; padding: 0; outline: none; list-style: none; }
-li { display: flex; align-items: start; gap: 0.75rem; padding-block: 0.9rem; border-top: 1px solid var(--line); }
+.lines :global(li) { display: flex; align-items: start; gap: 0.5rem; padding-block: 0.7rem; }
 .cue { flex: 1; color: var(--text); font-family: var(--font-speech); font-size: 1.3rem; line-height: 1.4; }

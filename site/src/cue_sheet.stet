@@ -3,6 +3,7 @@
 import icons { Icon }
 import json { Json }
 import storage
+import extra/sortable { Sortable }
 import widgets/dialog
 import widgets/toasts
 
@@ -80,14 +81,23 @@ view Lines() {
   if @lines.is_empty() {
     <p class="empty">"Pin a sentence, and it will wait here until it’s needed."</p>
   }
-  <ol tabindex="-1">
-    for i, line in @lines key i {
-      <li>
-        <div class="cue">{line}</div>
-        <button class="ghost icon" aria-label="Remove line {i + 1}" on.click={toggle_cue(line)}>
-          <Icon name={icons.x}/>
-        </button>
-      </li>
+  <Sortable
+    items={@lines}
+    id={line => line}
+    name={line => line}
+    label="Running order"
+    class="lines"
+    on.move={reorder(value)}
+  >
+    view row(line) {
+      <div class="cue">{line}</div>
+      <button class="ghost icon" aria-label="Remove: {line}" on.click={toggle_cue(line)}>
+        <Icon name={icons.x}/>
+      </button>
     }
-  </ol>
+  </Sortable>
+}
+
+fn reorder(move: sortable.Move<Text>) {
+  @cues.change(saved => move.apply(edit saved.lines, line => line))
 }

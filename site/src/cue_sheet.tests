@@ -1,4 +1,4 @@
-import test_tabs { css, open_tab }
+import test_tabs { css, open_tab, wait }
 
 with test_tabs
 
@@ -14,7 +14,7 @@ test "pinned lines outlast the selection and a reload, and are copied in order" 
   expect tab.texts(css(".cue")) == [sentences[2], sentences[0]]
   tab.click("Copy all")
   expect tab.copied() == "{sentences[2]}\n{sentences[0]}"
-  tab.click("Remove line 1")
+  tab.click("Remove: {sentences[2]}")
   expect tab.texts(css(".cue")) == [sentences[0]]
 }
 
@@ -33,4 +33,14 @@ test "two tabs share one sheet" {
   one.click("Pin fact 1")
   other.click("Pin fact 1")
   expect one.texts(css(".cue-count")) == ["2"] and other.texts(css(".cue-count")) == ["2"]
+}
+
+test "lines can be dragged into a running order" {
+  tab = open_tab("/")
+  sentences = tab.texts(css(".fact .sentence"))
+  for control in ["Pin fact 1", "Pin fact 2", "Cue sheet"] { tab.click(control) }
+  wait(1s)
+  tab.drag(css(".lines li:first-of-type .cue"), css(".lines li:last-of-type .cue"))
+  wait(1s)
+  expect tab.texts(css(".cue")) == [sentences[1], sentences[0]]
 }
