@@ -88,7 +88,18 @@ pub table Honor      | title: Str {
 // record to beat.
 pub fn Fact.honor(self) -> Honor? {
   claim if result is some(:outright_record | :best_in_span) { @finding.standing() == :record }
+  claim if result is some(:equals_record | :joint_best_in_span) {
+    @finding.standing() == :equals_record
+  }
+
   claim if result is some(:outright_record | :equals_record) { @scope.seasons == (Seasons {}) }
+  claim if result is some(:best_in_span | :joint_best_in_span) { @scope.seasons != (Seasons {}) }
+
+  // Whatever has never been bettered gets a label, if it's a comparison with some other game.
+  claim (result is not none)
+    == (@finding.better is none
+      and @finding.topic is not :first(_)
+      and @finding.mark.to - @finding.mark.from < @games.size)
 
   if @finding.topic is :first(_) or @counted().size == @games.size { return none }
   is_all_time = @scope.seasons == (Seasons {})

@@ -23,6 +23,9 @@ pub data Finding { topic: Topic, mark: Mark, better: Mark?, equal: Mark? }
 pub type Standing = record | equals_record | best_since(Mark) | joint_best_since(Mark)
 
 pub fn Finding.standing(self) -> Standing {
+  claim (result is :record | :equals_record) == (@better is none)
+  claim (result is :equals_record | :joint_best_since(_)) == (@equal is not none)
+
   match (@better, @equal) {
     (none, none) => :record
     (none, some(_)) => :equals_record

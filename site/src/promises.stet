@@ -1,5 +1,6 @@
 // What a commentator would be embarrassed by, stated over the games themselves. These claims don't
 // lean on the idea of a mark, so they'd catch a mistake in how marks are defined.
+import ./facts { Fact }
 import ./feats { Feat, Measure }
 import ./findings { Finding, is_true_of }
 import ./league { Game }
@@ -53,4 +54,30 @@ pub proof fn an_exact_run_has_a_known_start(finding: Finding, feat: Feat, games:
   require is_true_of(finding, games) and finding.topic.contest() == :run(feat)
   require not finding.topic.contest().is_open_ended(finding.mark)
   claim finding.mark.from >= 1 and not feat.holds(games[finding.mark.from - 1])
+}
+
+// A run is never labeled as a best, even a joint one, if any stretch of games was longer.
+pub proof fn a_labeled_run_was_never_bettered(fact: Fact, feat: Feat, from: Size, to: Size) {
+  require fact.honor() is not none and fact.finding.topic.contest() == :run(feat)
+  require all_have(feat, fact.games, from, to)
+  claim to - from <= fact.counted().size
+  decreases fact.games.size - (to - from)
+
+  if from > 0 and feat.holds(fact.games[from - 1]) {
+    a_labeled_run_was_never_bettered(fact, feat, from - 1, to)
+  } else if to < fact.games.size and feat.holds(fact.games[to]) {
+    a_labeled_run_was_never_bettered(fact, feat, from, to + 1)
+  } else {
+    prove is_run(feat, fact.games, Mark { from, to, size: to - from })
+  }
+}
+
+// Nor is a game, if any other was bigger.
+pub proof fn a_labeled_game_was_never_bettered(fact: Fact, measure: Measure, at: Size) {
+  require fact.honor() is not none and fact.finding.topic.contest() == :single(measure)
+  require at < fact.games.size
+  claim measure.size_of(fact.games[at]) <= measure.size_of(fact.last_game())
+
+  size = measure.size_of(fact.games[at])
+  prove size == 0 or is_single(measure, fact.games, Mark { from: at, to: at + 1, size })
 }

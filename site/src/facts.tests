@@ -1,0 +1,27 @@
+import ./samples { with_form }
+
+fn label(topic: Topic, form: Str, seasons: Seasons) -> Str {
+  games = with_form(form)
+  facts = facts_in(games, Scope { team: :corvale, seasons }, [topic], Odds(games))
+  facts[0].honor()?.title else ""
+}
+
+// The label over all the seasons, and over a span of them.
+fn labels(topic: Topic, form: Str) -> (Str, Str) {
+  (label(topic, form, Seasons {}), label(topic, form, Seasons.between(1995, 2003)))
+}
+
+test "a label says whether a best is shared, and whether it's only the best of a span" {
+  expect labels(:streak(:won), "LWWLWWW") == ("Outright record", "Unmatched in this span")
+  expect labels(:streak(:won), "LWWWLWWW") == ("Equals record", "Joint top in this span")
+}
+
+test "a mark that an earlier one bettered has no label, even if it has been equaled since" {
+  expect labels(:streak(:won), "WWWWLWWW") == ("", "")
+  expect labels(:streak(:won), "WWWWLWWWLWWW") == ("", "")
+}
+
+test "nor has a first, or a run with no other game to set it against" {
+  expect labels(:first(:winless), "WLLLW") == ("", "")
+  expect labels(:streak(:won), "WWW") == ("", "")
+}
