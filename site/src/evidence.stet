@@ -1,5 +1,6 @@
 // The games that back a fact up, in groups. The wall lights them and the table lists them.
 import ./facts { Fact }
+import ./findings { Finding }
 import ./league { Game }
 import ./marks { Mark }
 
@@ -12,6 +13,18 @@ pub type Role =
 
 pub data Exhibit { key role: Role, games: List<Game>, is_open_ended: Bool = false }
 
+// Where a group's games are among the fact's, as `from..to`, if the fact has that group.
+pub spec fn place_of(role: Role, finding: Finding) -> (Int, Int)? {
+  (mark, is_run) = (finding.mark, finding.topic.contest() is :run(_))
+  match role {
+    :proof => (mark.from, mark.to)
+    :ending => if finding.topic is :first(_) { (mark.to, mark.to + 1) } else { none }
+    :before => if is_run and mark.from > 0 { (mark.from - 1, mark.from) } else { none }
+    :better => if finding.better is some(better) { (better.from, better.to) } else { none }
+    :equal => if finding.equal is some(equal) { (equal.from, equal.to) } else { none }
+  }
+}
+
 pub fn exhibits(fact: Fact) -> List<Exhibit> {
   claim result.size >= 1 and result[0].role == :proof and result[0].games[..] == fact.counted()
   claim (any exhibit in result { exhibit.role == :better }) == (fact.finding.better is not none)
@@ -19,6 +32,24 @@ pub fn exhibits(fact: Fact) -> List<Exhibit> {
     if exhibit.role == :better and fact.finding.better is some(better) {
       exhibit.games[..] == fact.games_of(better)
     }
+  }
+
+  // Each group that the fact has is there once, with exactly its games.
+  claim every role: Role {
+    result.count(exhibit => exhibit.role == role) == Int(place_of(role, fact.finding) is not none)
+  }
+
+  claim every exhibit in result {
+    place_of(exhibit.role, fact.finding) is some((from, to))
+      and exhibit.games[..] == fact.games[from..to]
+  }
+
+  // Any run that's listed is "at least" that long if it begins at the first game.
+  claim every exhibit in result {
+    exhibit.is_open_ended
+      == (exhibit.role is :proof | :better | :equal
+        and fact.finding.topic.contest() is :run(_)
+        and place_of(exhibit.role, fact.finding) is some((0, _)))
   }
 
   var found: List<Exhibit> = [of_mark(fact, :proof, fact.finding.mark)]
@@ -55,6 +86,16 @@ pub fn Exhibit.size_words(self) -> Text {
 
 // The role of each game that has one, by its match's id.
 pub fn roles_by_match(shown: [Exhibit]) -> Map<Int, Role> {
+  claim every exhibit in shown {
+    every game in exhibit.games { result.has(game.match_id) }
+  }
+
+  claim every id, role in result {
+    any exhibit in shown {
+      exhibit.role == role and any game in exhibit.games { game.match_id == id }
+    }
+  }
+
   var roles = Map<Int, Role>()
   for exhibit in shown {
     for game in exhibit.games { roles[game.match_id] = exhibit.role }

@@ -1,5 +1,6 @@
 // What a commentator would be embarrassed by, stated over the games themselves. These claims don't
 // lean on the idea of a mark, so they'd catch a mistake in how marks are defined.
+import ./evidence { Role, exhibits, place_of, roles_by_match }
 import ./facts { Fact }
 import ./feats { Feat, Measure }
 import ./findings { Finding, is_true_of }
@@ -80,4 +81,15 @@ pub proof fn a_labeled_game_was_never_bettered(fact: Fact, measure: Measure, at:
 
   size = measure.size_of(fact.games[at])
   prove size == 0 or is_single(measure, fact.games, Mark { from: at, to: at + 1, size })
+}
+
+// A match is lit just when it's in one of the groups, and then in that group's color and no other.
+pub proof fn a_match_is_lit_as_what_it_is(fact: Fact, at: Size, role: Role) {
+  require at < fact.games.size
+  require every other in 0..fact.games.size {
+    other == at or fact.games[other].match_id != fact.games[at].match_id
+  }
+
+  claim (roles_by_match(exhibits(fact)).get(fact.games[at].match_id) == role)
+    == (place_of(role, fact.finding) is some((from, to)) and from <= at < to)
 }
