@@ -1,11 +1,13 @@
 // What a commentator would be embarrassed by, stated over the games themselves. These claims don't
 // lean on the idea of a mark, so they'd catch a mistake in how marks are defined.
 import ./evidence { Role, exhibits, place_of, roles_by_match }
-import ./facts { Fact }
+import ./facts { Fact, Kind }
 import ./feats { Feat, Measure }
 import ./findings { Finding, is_true_of }
 import ./league { Game }
 import ./marks { Mark, is_run, is_single }
+import ./search { Ranking }
+import ./sentences { sentence }
 
 spec fn all_have(feat: Feat, games: [Game], from: Int, to: Int) -> Bool {
   0 <= from < to <= games.size and every i in from..to { feat.holds(games[i]) }
@@ -92,4 +94,20 @@ pub proof fn a_match_is_lit_as_what_it_is(fact: Fact, at: Size, role: Role) {
 
   claim (roles_by_match(exhibits(fact)).get(fact.games[at].match_id) == role)
     == (place_of(role, fact.finding) is some((from, to)) and from <= at < to)
+}
+
+// Going by the sentences alone, one only goes above a plainer one if it's rarer.
+pub proof fn more_hedging_needs_a_rarer_feat(
+  ranking: Ranking,
+  kind: Kind?,
+  limit: Size,
+  upper: Size,
+  lower: Size,
+) {
+  spec listed = ranking.shortlist(kind, limit)
+  claim if upper < lower < listed.size
+      and sentence(listed[upper]).count(part => part.is_hedge())
+        > sentence(listed[lower]).count(part => part.is_hedge()) {
+    listed[upper].rarity > listed[lower].rarity
+  }
 }

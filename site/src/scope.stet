@@ -66,6 +66,12 @@ pub fn Scope.conditions(self) -> List<Condition> {
     @admits(game) == (game.team == @team and every condition in result { meets(game, condition) })
   }
 
+  // None is given twice, or for a part of the scope that's left open.
+  claim result.size
+    == Int(@opponent is not none)
+      + Int(@venue != :anywhere)
+      + Int(@seasons.from > first_season or @seasons.to < current_season)
+
   var conditions = List<Condition>()
   if @seasons != (Seasons {}) { conditions.push(:during(@seasons)) }
   match @venue {

@@ -29,7 +29,7 @@ const all_topics: List<Topic> = news_topics
   + Measure.all.map(measure => Topic.biggest(measure))
 
 pub type Ranking { pub readonly facts: List<Fact> }
-  claim is_ranked(@facts)
+  claim is_ranked(@facts) and is_best_first(@facts)
 
 pub fn search(all: [Game], odds: Odds, selection: Selection) -> Ranking {
   claim every fact in result.facts { is_within(fact.scope, selection) and fact.is_drawn_from(all) }
@@ -62,6 +62,15 @@ spec fn outshines(one: Fact, other: Fact) -> Bool {
     or (one.rarity > other.rarity and one.hedges() <= other.hedges())
 }
 
+// Where neither outshines the other, a hedge costs five bits of rarity, which is a factor of 32.
+pub spec fn merit(fact: Fact) -> Int { fact.rarity - 50 * fact.hedges() }
+
+pub spec fn is_best_first(facts: [Fact]) -> Bool {
+  every lower in 0..facts.size {
+    every upper in 0..lower { merit(facts[upper]) >= merit(facts[lower]) }
+  }
+}
+
 fn is_worth_saying(fact: Fact, added_conditions: Int) -> Bool {
   is_rare = fact.rarity >= least_rarity + rarity_per_condition * added_conditions
   is_long = fact.finding.mark.size >= shortest_run
@@ -76,7 +85,7 @@ fn is_worth_saying(fact: Fact, added_conditions: Int) -> Bool {
 
 // The best facts of a kind, or of every kind, leaving out any that only repeats a better one.
 pub fn Ranking.shortlist(self, kind: Kind?, limit: Size) -> List<Fact> {
-  claim result.size <= limit and is_ranked(result)
+  claim result.size <= limit and is_ranked(result) and is_best_first(result)
   claim every fact in result { @facts.has(fact) }
 
   var kept = List<Fact>()

@@ -19,10 +19,13 @@ pub fn Part.text(self) -> Text {
   }
 }
 
+// What a listener hears as a hedge. The ranking has its own count, which has to agree with this.
+pub spec fn Part.is_hedge(self) -> Bool { self is :condition(_) | :at_least | :joint }
+
 pub fn say(fact: Fact) -> Text { sentence(fact).map(part => part.text()).join("") }
 
 pub fn sentence(fact: Fact) -> List<Part> {
-  claim result.has(:team(fact.scope.team))
+  claim every club: Club { result.has(:team(club)) == (club == fact.scope.team) }
   claim every condition: Condition {
     result.has(:condition(condition)) == fact.scope.conditions().has(condition)
   }
@@ -36,6 +39,7 @@ pub fn sentence(fact: Fact) -> List<Part> {
     == (fact.finding.topic.contest() is :run(_) and fact.finding.mark.from == 0)
   claim result.has(:joint)
     == (fact.finding.equal is not none and fact.finding.topic is not :first(_))
+  claim result.count(part => part.is_hedge()) == fact.hedges()
 
   // A span of seasons opens the sentence, and the other conditions go in the middle.
   var opening = List<Part>(), middle = List<Part>()
