@@ -57,3 +57,19 @@ pub proof fn agree_with_the_outcome(game: Game) {
   claim (Measure.winning_margin.size_of(game) > 0) == (game.outcome() == :win)
   claim (Measure.losing_margin.size_of(game) > 0) == (game.outcome() == :defeat)
 }
+
+// What the goal-based feats and measures mean, said from both sides of the match.
+pub proof fn agree_with_the_score(game: Game) {
+  spec theirs = game.reversed()
+  claim Measure.goals_scored.size_of(game) == game.scored
+  claim Measure.total_goals.size_of(game) == game.scored + theirs.scored
+  claim Measure.winning_margin.size_of(game) - Measure.losing_margin.size_of(game)
+    == game.scored - theirs.scored
+  claim Measure.crowd.size_of(game) == game.crowd
+
+  claim Feat.scored.holds(game) == (game.scored >= 1)
+  claim Feat.scored_under_three.holds(game) == (game.scored is 0 | 1 | 2)
+  claim Feat.failed_to_score.holds(game) == not Feat.scored.holds(game)
+  claim Feat.conceded.holds(game) == Feat.scored.holds(theirs)
+  claim Feat.clean_sheet.holds(game) == Feat.failed_to_score.holds(theirs)
+}

@@ -81,6 +81,12 @@ spec fn is_after(mark: Mark, earlier: Mark?) -> Bool {
 pub fn find(topic: Topic, games: [Game]) -> Finding? {
   claim if result is some(finding) { finding.topic == topic and is_true_of(finding, games) }
 
+  // Whatever is true of the topic is what's found, so nothing is missed and there's no choice in
+  // it.
+  claim every finding: Finding {
+    if finding.topic == topic and is_true_of(finding, games) { result == finding }
+  }
+
   // A streak that's running is never missed, and nor is a wait that has just ended.
   claim if topic is :streak(feat) and games.size >= 1 and feat.holds(games[games.size - 1]) {
     result is not none

@@ -3,7 +3,7 @@
 import ./evidence { Role, exhibits, place_of, roles_by_match }
 import ./facts { Fact, Kind }
 import ./feats { Feat, Measure }
-import ./findings { Finding, is_true_of }
+import ./findings { Finding, find, is_true_of }
 import ./league { Game }
 import ./marks { Mark, is_run, is_single }
 import ./search { Ranking }
@@ -110,4 +110,25 @@ pub proof fn more_hedging_needs_a_rarer_feat(
         > sentence(listed[lower]).count(part => part.is_hedge()) {
     listed[upper].rarity > listed[lower].rarity
   }
+}
+
+// The latest game is always sized up, if it has a size.
+pub proof fn the_latest_game_is_never_missed(measure: Measure, games: [Game]) {
+  require games.size >= 1 and measure.size_of(games[games.size - 1]) > 0
+  claim find(:latest(measure), games) is not none
+
+  last = games.size - 1
+  prove is_single(measure, games, Mark {
+    from: last,
+    to: games.size,
+    size: measure.size_of(games[last]),
+  })
+}
+
+// A game that's bigger than the latest means that there's an old record to be found.
+pub proof fn an_old_record_is_never_missed(measure: Measure, games: [Game], at: Size) {
+  require at < games.size and measure.size_of(games[at]) > measure.size_of(games[games.size - 1])
+  claim find(:biggest(measure), games) is not none
+
+  prove is_single(measure, games, Mark { from: at, to: at + 1, size: measure.size_of(games[at]) })
 }
