@@ -20,16 +20,30 @@ pub type Fact {
 // The facts about these topics that hold in a scope.
 pub fn facts_in(all: [Game], scope: Scope, topics: [Topic], odds: Odds) -> List<Fact> {
   claim every fact in result { fact.scope == scope and fact.is_drawn_from(all) }
+  claim every fact in result { topics.has(fact.finding.topic) and fact.is_rated_by(odds) }
+
+  // A Fact is true of its games, so this says that no true one is missed.
+  claim every fact: Fact {
+    if fact.scope == scope
+        and fact.is_drawn_from(all)
+        and topics.has(fact.finding.topic)
+        and fact.is_rated_by(odds) {
+      result.has(fact)
+    }
+  }
 
   games = Frozen.of(scope.games(all))
   var facts = List<Fact>()
   for topic in topics {
     finding = find(topic, games) else continue
-    rarity = (10.0 * odds.surprise(finding, scope, games)).round().to_int_clamped(0, 10_000)
-    facts.push(Fact { scope, games, finding, rarity })
+    facts.push(Fact { scope, games, finding, rarity: odds.rarity(finding, scope, games) })
   }
 
   facts
+}
+
+pub spec fn Fact.is_rated_by(self, odds: Odds) -> Bool {
+  @rarity == odds.rarity(@finding, @scope, @games)
 }
 
 // Its games are all those of the league that its scope admits, in the league's order.

@@ -35,7 +35,12 @@ fn Odds.chance(self, feat: Feat, scope: Scope) -> F64 {
 
 fn bits(chance: F64) -> F64 { -chance.log2() }
 
-pub fn Odds.surprise(self, finding: Finding, scope: Scope, games: [Game]) -> F64 {
+// The surprise in tenths of a bit.
+pub fn Odds.rarity(self, finding: Finding, scope: Scope, games: [Game]) -> Int {
+  (10.0 * @surprise(finding, scope, games)).round().to_int_clamped(0, 10_000)
+}
+
+fn Odds.surprise(self, finding: Finding, scope: Scope, games: [Game]) -> F64 {
   size = F64(finding.mark.size)
   match finding.topic {
     :streak(feat) => size * bits(@chance(feat, scope))

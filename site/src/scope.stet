@@ -104,24 +104,39 @@ pub fn Selection.for_team(self, team: Club) -> Scope {
   Scope { team, opponent: @opponent, venue: @venue, seasons: @seasons }
 }
 
+// The search may add an opponent, or home or away, but never a ground.
+pub spec fn is_tried(scope: Scope, selection: Selection) -> Bool {
+  is_within(scope, selection)
+    and scope.opponent != scope.team
+    and (scope.venue == selection.venue or scope.venue is :home | :away)
+}
+
 // Each team in the selection, under each choice of the conditions that the selection leaves open.
 pub fn Selection.scopes(self) -> List<Scope> {
   claim every scope in result { is_within(scope, self) }
+  claim every scope: Scope { result.has(scope) == is_tried(scope, self) }
 
-  var scopes = List<Scope>()
-  for team in Club.all {
-    for opponent in [none] + Club.all.map(club => some(club)) {
-      for venue in @venues() {
-        is_selected =
-          (@team is none or @team == team) and (@opponent is none or @opponent == opponent)
-        if is_selected and opponent != team {
-          scopes.push(Scope { team, opponent, venue, seasons: @seasons })
-        }
-      }
-    }
+  Club.all.flat_map(team => @scopes_of(team))
+}
+
+fn Selection.scopes_of(self, team: Club) -> List<Scope> {
+  claim every scope: Scope {
+    result.has(scope) == (scope.team == team and is_tried(scope, self))
   }
 
-  scopes
+  opponents = [none] + Club.all.map(club => some(club))
+  opponents.flat_map(opponent => @scopes_between(team, opponent))
+}
+
+fn Selection.scopes_between(self, team: Club, opponent: Club?) -> List<Scope> {
+  claim every scope: Scope {
+    result.has(scope)
+      == (scope.team == team and scope.opponent == opponent and is_tried(scope, self))
+  }
+
+  is_selected = (@team is none or @team == team) and (@opponent is none or @opponent == opponent)
+  if not is_selected or opponent == team { return [] }
+  @venues().map(venue => Scope { team, opponent, venue, seasons: @seasons })
 }
 
 fn Selection.venues(self) -> List<Venue> {

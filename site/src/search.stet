@@ -4,7 +4,7 @@ import ./feats { Feat, Measure }
 import ./findings { Topic }
 import ./league { Game }
 import ./rarity { Odds }
-import ./scope { Selection, is_within }
+import ./scope { Scope, Selection, is_tried, is_within }
 
 const shortest_run = 3
 
@@ -28,25 +28,87 @@ const all_topics: List<Topic> = news_topics
   ]
   + Measure.all.map(measure => Topic.biggest(measure))
 
+// The two lists have just the topics that `is_searched` asks for.
+proof fn the_topics_searched(topic: Topic) {
+  claim all_topics.has(topic) == is_searched(topic, 0)
+  claim news_topics.has(topic) == is_searched(topic, 1)
+}
+
 pub type Ranking { pub readonly facts: List<Fact> }
   claim is_ranked(@facts) and is_best_first(@facts)
 
 pub fn search(all: [Game], odds: Odds, selection: Selection) -> Ranking {
   claim every fact in result.facts { is_within(fact.scope, selection) and fact.is_drawn_from(all) }
 
-  var found = List<Fact>()
-  for scope in selection.scopes() {
-    added = scope.conditions().size - selection.for_team(scope.team).conditions().size
+  // A Fact is true of its games, so the ranking has every true thing that's news, and nothing else.
+  claim every fact: Fact {
+    result.facts.has(fact) == belongs(fact, all, odds, selection)
+  }
 
-    // Any scope has old records, so it's not worth adding a condition to find one.
-    topics = if added == 0 { all_topics[..] } else { news_topics[..] }
-    for fact in take facts_in(all, scope, topics, odds) {
-      if is_worth_saying(fact, added) { found.push(fact) }
+  var found = List<Fact>()
+  scopes = selection.scopes()
+  for at, scope in scopes {
+    invariant every fact: Fact {
+      found.has(fact) == (scopes[..at].has(fact.scope) and belongs(fact, all, odds, selection))
     }
+
+    found.append(news_in(all, odds, selection, scope))
   }
 
   found.sort_by(fact => -fact.score())
   Ranking { facts: found }
+}
+
+fn news_in(all: [Game], odds: Odds, selection: Selection, scope: Scope) -> List<Fact> {
+  proved require is_tried(scope, selection)
+  claim every fact: Fact {
+    result.has(fact) == (fact.scope == scope and belongs(fact, all, odds, selection))
+  }
+
+  added = scope.conditions().size - selection.for_team(scope.team).conditions().size
+
+  // Any scope has old records, so it's not worth adding a condition to find one.
+  topics = if added == 0 { all_topics[..] } else { news_topics[..] }
+  var facts = facts_in(all, scope, topics, odds)
+  facts.retain(fact => is_worth_saying(fact, added))
+  prove every topic: Topic { topics.has(topic) == is_searched(topic, added) } by {
+    the_topics_searched(topic)
+  }
+
+  facts
+}
+
+// Whether a fact has a place in a selection's ranking.
+pub spec fn belongs(fact: Fact, all: [Game], odds: Odds, selection: Selection) -> Bool {
+  is_tried(fact.scope, selection)
+    and fact.is_drawn_from(all)
+    and fact.is_rated_by(odds)
+    and is_news(fact, selection)
+}
+
+// What's worth listing, as README.md has it. This names none of the constants or lists above, so
+// that a slip in one of them breaks the proof.
+pub spec fn is_news(fact: Fact, selection: Selection) -> Bool {
+  added = Int(fact.scope.opponent != selection.opponent) + Int(fact.scope.venue != selection.venue)
+  (is_rare, length) = (fact.rarity >= 25 + 30 * added, fact.finding.mark.size)
+  is_enough = match fact.finding.topic {
+    :streak(_) | :first(_) => is_rare and length >= 3
+    :latest(_) => is_rare and fact.games.size >= 5
+    :longest(_) => length >= 3 and fact.games.size >= 5
+    :biggest(_) => fact.games.size >= 5
+  }
+
+  is_searched(fact.finding.topic, added) and is_enough
+}
+
+spec fn is_searched(topic: Topic, added_conditions: Int) -> Bool {
+  match topic {
+    :streak(feat) => feat != :scored_under_three
+    :first(_) | :latest(_) => true
+    :biggest(_) => added_conditions == 0
+    :longest(feat) => added_conditions == 0
+      and feat is :won | :unbeaten | :lost | :winless | :clean_sheet | :failed_to_score
+  }
 }
 
 // A fact is never below another that's no rarer and needs more hedging, or that's commoner and

@@ -1,5 +1,6 @@
 import ./history { all_games }
-import ./samples { with_form }
+import ./samples { with_form, with_scores }
+import ./sentences { say }
 
 fn listed(games: [Game], selection: Selection, kind: Kind?) -> List<Fact> {
   search(games, Odds(all_games()), selection).shortlist(kind, 30)
@@ -37,4 +38,35 @@ test "a run that needs no hedge goes above a somewhat rarer one that does" {
   facts = listed(all_games(), Selection { team: :dunmarrow }, none)
   expect facts[1].hedges() == 0
   expect facts[2..].any(fact => fact.hedges() == 1 and fact.rarity > facts[1].rarity)
+}
+
+// What's said of the last of ten games, when the first was bigger and those between were dull.
+fn said_of_latest(first: (u8, u8), last: (u8, u8)) -> List<Text> {
+  var games = with_scores([first] + List.filled(8, (u8(0), u8(0))) + [last])
+  games[0].crowd = 15_000
+  games[9].crowd = 14_000
+  facts = search(games, Odds(games), Selection { team: :corvale }).facts
+  facts
+    .filter(fact => fact.finding.topic is :latest(_) and fact.hedges() == 0)
+    .map(fact => "{say(fact).cut_text(" was their ").1 else ""}")
+    .sorted()
+}
+
+test "the latest match is sized up by every measure" {
+  expect said_of_latest((6, 0), (5, 1)) == [
+    "best-attended match since 1 January 2000.",
+    "biggest margin of victory since 1 January 2000.",
+    "highest score since 1 January 2000.",
+  ]
+  expect said_of_latest((0, 7), (0, 4)) == [
+    "best-attended match since 1 January 2000.",
+    "biggest margin of defeat since 1 January 2000.",
+    "highest-scoring match since 1 January 2000.",
+  ]
+}
+
+test "no two facts in a search have the same id" {
+  all = all_games()
+  facts = search(all, Odds(all), Selection {}).facts
+  expect facts.size > 200 and Set.of(facts.map(fact => fact.id())).size == facts.size
 }
