@@ -131,6 +131,8 @@ pub table Kind | title: Str    | plural: Str {
 }
 
 pub fn kind_of(topic: Topic) -> Kind {
+  claim (result == :streak) == (topic is :streak(_)) and (result == :first) == (topic is :first(_))
+
   match topic {
     :streak(_) => :streak
     :first(_) => :first

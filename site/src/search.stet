@@ -148,7 +148,24 @@ fn is_worth_saying(fact: Fact, added_conditions: Int) -> Bool {
 // The best facts of a kind, or of every kind, leaving out any that only repeats a better one.
 pub fn Ranking.shortlist(self, kind: Kind?, limit: Size) -> List<Fact> {
   claim result.size <= limit and is_ranked(result) and is_best_first(result)
-  claim every fact in result { @facts.has(fact) }
+  claim every fact in result { @facts.has(fact) and is_of_kind(fact, kind) }
+
+  // The best fact heads the list, and no line repeats one above it.
+  claim if limit > 0 {
+    result.first() == @facts.first_where(fact => is_of_kind(fact, kind))
+  }
+
+  claim every lower in 0..result.size {
+    every upper in 0..lower { not is_repeat(result[lower], result[upper]) }
+  }
+
+  // A fact is only left out if it repeats one that's as good, or the list is full of such.
+  claim every fact in @facts {
+    if is_of_kind(fact, kind) {
+      is_covered(fact, result)
+        or (result.size == limit and every better in result { merit(better) >= merit(fact) })
+    }
+  }
 
   var kept = List<Fact>()
   for at, fact in @facts {
@@ -164,9 +181,38 @@ pub fn Ranking.shortlist(self, kind: Kind?, limit: Size) -> List<Fact> {
   kept
 }
 
+pub spec fn is_of_kind(fact: Fact, kind: Kind?) -> Bool {
+  kind is none or kind == kind_of(fact.finding.topic)
+}
+
+pub spec fn is_covered(fact: Fact, listed: [Fact]) -> Bool {
+  listed.has(fact)
+    or any better in listed { merit(better) >= merit(fact) and is_repeat(fact, better) }
+}
+
+// A repeat counts no match that the other fact doesn't. It's the same thing said of the same team,
+// or else the same kind of thing said of just as many matches.
+pub spec fn is_repeat(fact: Fact, better: Fact) -> Bool {
+  (topic, other) = (fact.finding.topic, better.finding.topic)
+  (every game in fact.counted() {
+    any theirs in better.counted() { theirs.match_id == game.match_id }
+  })
+    and ((fact.scope.team == better.scope.team and topic == other)
+      or (fact.counted().size == better.counted().size
+        and kind_of(topic) == kind_of(other)
+        and is_about_results(topic) == is_about_results(other)
+        and (topic.contest() == :single(:crowd)) == (other.contest() == :single(:crowd))))
+}
+
+spec fn is_about_results(topic: Topic) -> Bool {
+  topic.contest() is :run(:won | :drew | :lost | :unbeaten | :winless | :no_draw)
+}
+
 // "Unbeaten in 5" repeats "won 5", as does the loser's "lost 5", and "won 3 at home" repeats it if
 // those are among the 5.
 fn repeats(fact: Fact, better: Fact) -> Bool {
+  claim result == is_repeat(fact, better)
+
   (topic, games, others) = (fact.finding.topic, fact.counted(), better.counted())
   is_same_story = fact.scope.team == better.scope.team and topic == better.finding.topic
   is_reworded = games.size == others.size and gist(topic) == gist(better.finding.topic)

@@ -70,3 +70,24 @@ test "no two facts in a search have the same id" {
   facts = search(all, Odds(all), Selection {}).facts
   expect facts.size > 200 and Set.of(facts.map(fact => fact.id())).size == facts.size
 }
+
+test "a shorter list is the top of a longer one, and repeats don't use up its places" {
+  all = all_games()
+  ranking = search(all, Odds(all), Selection {})
+  long = ranking.shortlist(none, 60)
+  expect long.size == 60 and long[0] == ranking.facts[0] and long[..] != ranking.facts[..60]
+  for limit in [0, 1, 25] {
+    expect ranking.shortlist(none, Size(limit))[..] == long[..limit]
+  }
+}
+
+test "a streak isn't said again from the loser's side" {
+  games = with_form("LWWWWWW").flat_map(game => [game, game.reversed()])
+  ranking = search(games, Odds(all_games()), Selection {})
+  sides: List<Topic> = [:streak(:won), :streak(:lost)]
+  for topic in sides {
+    expect ranking.facts.any(fact => fact.finding.topic == topic)
+  }
+
+  expect ranking.shortlist(:streak, 30).count(fact => sides.has(fact.finding.topic)) == 1
+}
