@@ -1,9 +1,10 @@
 // A fact checker that gets only a sentence's text and the league's results, as a listener would.
 // It shares no code with the search or the wording, so keep it that way.
-import ./league { Club, Game, Ground, long_date }
+import ./league { Club, Game, Ground }
 
 pub fn check_sentence(text: Str, all: [Game]) {
   games = games_described(text, all)
+  check_season_names(text)
   if text.contains(" their last ") {
     check_streak(text, games)
   } else if text.contains(" the first time ") {
@@ -48,11 +49,33 @@ pub fn games_described(text: Str, all: [Game]) -> List<Game> {
   })
 }
 
+// In "1999/00", the second year is the one after the first.
+fn check_season_names(text: Str) {
+  for word in text.split(' ') {
+    (year, some(next)) = word.cut('/') else continue
+    expect year.to_int().map(it => (it + 1) % 100) == next.replace(",", "").to_int()
+  }
+}
+
+// The hedges that a listener would hear.
+pub fn hedges_heard(text: Str) -> Int {
+  phrases: List<Text> = [" at home", " away from home", " against ", "at least ", "joint-"]
+  Int(text.starts_with("Counting ") or text.starts_with("As of "))
+    + Ground.all.count(ground => text.contains(" at {ground.title}"))
+    + phrases.sum(phrase => text.split_text(phrase).list().size - 1)
+}
+
+// A span that's over is spoken of in the past.
+fn is_over(text: Str) -> Bool {
+  text.contains(" the end of ")
+    or (text.starts_with("Counting only ") and not text.starts_with("Counting only 2026/27"))
+}
+
 // Whether a game fits the first of these phrases that's in the text.
 fn fits(text: Str, game: Game) -> Bool {
   (us, them) = (game.scored, game.conceded)
   if text.contains("three or more") { return us >= 3 }
-  if text.contains("without scoring three") { return us < 3 }
+  if text.contains("without scoring three") or text.contains("fewer than three") { return us < 3 }
   if text.contains("without scoring") or text.contains("failed to score") { return us == 0 }
   if text.contains("without a win") or text.contains("failed to win") { return us <= them }
   if text.contains("without a draw") or text.contains("avoided a draw") { return us != them }
@@ -99,9 +122,14 @@ fn check_reach(text: Str) {
   expect text.contains(if is_partial { " in that span" } else { " on record" })
 }
 
+const month_names =
+  "January February March April May June July August September October November December"
+
 fn position_of(date_first: Str, games: [Game]) -> Int {
-  games.find_where(game => date_first.starts_with(long_date(game.date)))
-    else panic("no such game on {date_first}")
+  months = month_names.split(' ').list()
+  games.find_where(game => {
+    date_first.starts_with("{game.date.day} {months[game.date.month - 1]} {game.date.year}")
+  }) else panic("no such game on {date_first}")
 }
 
 // Checks "Corvale's 2–1 win over Fennick on 2 January 2027", and gives that game's position.
@@ -126,7 +154,7 @@ fn check_streak(text: Str, games: [Game]) {
   count = number_after(text, " their last ")
   expect lengths.last() == count
   expect text.contains("at least") == (count == games.size)
-  expect text.contains(" had ") == text.contains(" end of ") or text.starts_with("Counting only")
+  expect text.contains(if is_over(text) { " had " } else { " have " })
   check_comparison(text, games, lengths, games.size - 1)
 }
 
@@ -135,7 +163,12 @@ fn check_first(text: Str, games: [Game]) {
   (last, count) = (games.size - 1, number_after(text, ", ending a run of "))
   expect named_game(text, games) == last and fits(deed, games[last])
   expect games[last - count..last].all(game => fits(run, game) and not fits(deed, game))
+  expect not fits(run, games[last]) and (count == last or not fits(run, games[last - count - 1]))
   expect text.contains("at least") == (count == last)
+
+  // The wait is counted under the same conditions, and "such" is what says so.
+  has_condition = deed.contains(" at ") or deed.contains(" away ") or deed.contains(" against ")
+  expect run.contains(" such ") == has_condition
   if count == last {
     check_reach(text)
     expect not text.contains(" since ")
@@ -147,7 +180,7 @@ fn check_first(text: Str, games: [Game]) {
 
 fn check_longest(text: Str, games: [Game]) {
   body = after(text, "longest run of")
-  count = number_after(body, if body.contains(" is ") { " is " } else { " was " })
+  count = number_after(body, if is_over(text) { " was " } else { " is " })
   (from, to) = (position_of(after(body, ", from "), games), position_of(after(body, " to "), games))
   lengths = finished_runs(body, games)
   expect lengths[to] == count and to - from + 1 == count
@@ -158,6 +191,9 @@ fn check_longest(text: Str, games: [Game]) {
 fn check_single(text: Str, games: [Game]) {
   at = named_game(text, games)
   if text.contains("watched by") { expect number_after(text, "watched by ") == games[at].crowd }
+  expect size_meant(text, games[at]) > 0
+  still_stands = at < games.size - 1 and not is_over(text)
+  expect text.contains(if still_stands { " is still their " } else { " was their " })
   check_comparison(text, games, games.map(game => size_meant(text, game)), at)
 }
 

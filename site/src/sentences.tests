@@ -1,5 +1,6 @@
-import ./fact_checker { check_sentence, games_described }
+import ./fact_checker { check_sentence, games_described, hedges_heard }
 import ./facts { facts_in }
+import ./feats { Feat, Measure }
 import ./findings { Topic }
 import ./history { all_games }
 import ./league { Club, Game, Season }
@@ -63,12 +64,15 @@ test "every condition is stated, and a span that's over puts the sentence in the
 
 fn check_every_fact(games: [Game], odds: Odds, selection: Selection) -> Int {
   facts = search(games, odds, selection).facts
-  for fact in facts {
-    check_sentence(say(fact), games)
-    expect games_described(say(fact), games) == fact.games[..]
-  }
-
+  for fact in facts { check_fact(fact, games) }
   facts.size
+}
+
+fn check_fact(fact: Fact, games: [Game]) {
+  text = say(fact)
+  check_sentence(text, games)
+  expect games_described(text, games) == fact.games[..]
+  expect hedges_heard(text) == fact.hedges()
 }
 
 test "everything said about the whole league gets past a fact checker" {
@@ -101,4 +105,33 @@ test "and about short histories, which are full of ties and runs from the start"
 ) {
   games = with_scores(scores.map(score => (u8(score.0), u8(score.1))))
   _ = check_every_fact(games, Odds(with_form("WDL")), Selection { team: :corvale })
+}
+
+const every_topic: List<Topic> = Feat.all.flat_map(feat => [
+  Topic.streak(feat),
+  Topic.first(feat),
+  Topic.longest(feat),
+]) + Measure.all.flat_map(measure => [Topic.latest(measure), Topic.biggest(measure)])
+
+// The search only lists what's rare, so it seldom reaches some of the wording.
+test "every topic is worded truly, under every sort of condition and span" {
+  set_time_limit(120s)
+  all = all_games()
+  odds = Odds(all)
+  spans = [
+    (1987, 2026), (1987, 1987), (1987, 1999), (1999, 1999), (1999, 2009), (2020, 2026),
+    (2026, 2026),
+  ]
+  var worded = Set<Topic>()
+  for (from, to) in spans {
+    selection = Selection { team: :aldermouth, seasons: Seasons { from, to } }
+    for scope in selection.scopes() + Selection { ..selection, venue: :at(:quayside) }.scopes() {
+      for fact in facts_in(all, scope, every_topic, odds) {
+        check_fact(fact, all)
+        worded.add(fact.finding.topic)
+      }
+    }
+  }
+
+  expect worded.size == every_topic.size
 }
