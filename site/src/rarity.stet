@@ -10,6 +10,7 @@ const old_record_bits = 2.0
 
 // The games of the whole league, and how often each feat comes up in them.
 pub type Odds { at_home: List<F64>, away: List<F64> }
+  claim @at_home.size == Feat.all.size and @away.size == Feat.all.size
 
 pub fn Odds.new(all: [Game]) -> Odds {
   Odds { at_home: feat_rates(all, true), away: feat_rates(all, false) }
@@ -37,6 +38,8 @@ fn bits(chance: F64) -> F64 { -chance.log2() }
 
 // The surprise in tenths of a bit.
 pub fn Odds.rarity(self, finding: Finding, scope: Scope, games: [Game]) -> Int {
+  claim never panics
+
   (10.0 * @surprise(finding, scope, games)).round().to_int_clamped(0, 10_000)
 }
 
