@@ -10,6 +10,9 @@ pub fn address_of(selection: Selection) -> Href {
 
 // `query` looks up a part of the address. Anything that makes no sense is left unselected.
 pub fn selection_from(query: fn(Str) -> Text?) -> Selection {
+  // No address can set a club against itself, which the club charts rely on.
+  claim result.team is none or result.team != result.opponent
+
   team = Club.from_name(query("team") else "")
   opponent = Club.from_name(query("opponent") else "")
   from = read_season(query("from") else "") else first_season

@@ -77,6 +77,8 @@ pub fn Game.outcome(self) -> Outcome {
 pub fn Game.reversed(self) -> Game {
   claim (result.outcome() == :win) == (@outcome() == :defeat)
   claim (result.outcome() == :draw) == (@outcome() == :draw)
+  claim result.team == @opponent and result.opponent == @team and result.is_home != @is_home
+  claim result.scored == @conceded and result.conceded == @scored
 
   Game {
     ..self,

@@ -104,6 +104,13 @@ pub fn Selection.for_team(self, team: Club) -> Scope {
   Scope { team, opponent: @opponent, venue: @venue, seasons: @seasons }
 }
 
+// The charts and the sentences agree about which games a selection means.
+pub proof fn a_selection_is_its_conditions(selection: Selection, game: Game) {
+  claim selection.admits(game)
+    == ((selection.team is none or selection.team == game.team)
+      and every condition in selection.for_team(game.team).conditions() { meets(game, condition) })
+}
+
 // The search may add an opponent, or home or away, but never a ground.
 pub spec fn is_tried(scope: Scope, selection: Selection) -> Bool {
   is_within(scope, selection)

@@ -24,7 +24,21 @@ pub proof fn a_match_is_counted_once(game: Game, selection: Selection) {
     == Int(selection.admits(game) or selection.admits(game.reversed()))
 }
 
+// It's only where both sides are selected that one is dropped, and that's the away side.
+pub proof fn only_the_away_side_is_dropped(game: Game, selection: Selection) {
+  require game.team != game.opponent
+  claim is_counted(game, selection)
+    == (selection.admits(game) and (game.is_home or not selection.admits(game.reversed())))
+}
+
 pub fn tally(all: [Game], selection: Selection) -> Tally {
+  claim result.wins
+    == all.count(game => is_counted(game, selection) and game.scored > game.conceded)
+  claim result.draws
+    == all.count(game => is_counted(game, selection) and game.scored == game.conceded)
+  claim result.defeats
+    == all.count(game => is_counted(game, selection) and game.scored < game.conceded)
+
   games = all.filter(game => is_counted(game, selection))
   Tally {
     wins: games.count(game => game.outcome() == :win),
@@ -46,6 +60,12 @@ pub fn with_club(selection: Selection, side: Side, club: Club?) -> Selection {
   claim club_on(result, side) == club
   claim result.team is none or result.team != result.opponent
 
+  // The other charts' picks stay, unless the two clubs change places.
+  claim result.venue == selection.venue and result.seasons == selection.seasons
+  spec other = if side == :team { Side.opponent } else { Side.team }
+  spec is_swap = club is not none and club == club_on(selection, other)
+  claim club_on(result, other) == club_on(selection, if is_swap { side } else { other })
+
   (team, opponent) = (selection.team, selection.opponent)
   across = if side == :team { opponent } else { team }
   if club is not none and club == across {
@@ -61,6 +81,13 @@ pub fn with_club(selection: Selection, side: Side, club: Club?) -> Selection {
 
 // A club that's on the other side has no bar, since it doesn't play itself.
 pub fn club_tally(all: [Game], selection: Selection, side: Side, club: Club) -> Tally {
+  // Any other bar shows what a click on it would select.
+  claim if selection.team != club
+      and selection.opponent != club
+      and (selection.team is none or selection.team != selection.opponent) {
+    result == tally(all, with_club(selection, side, club))
+  }
+
   match side {
     :team => tally(all, Selection { ..selection, team: club })
     :opponent => tally(all, Selection { ..selection, opponent: club })
