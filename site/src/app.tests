@@ -1,6 +1,10 @@
 import test_tabs { css, open_tab, wait }
 import ./fact_checker { check_sentence }
 import ./history { all_games }
+import ./rarity { Odds }
+import ./scope { Seasons, Selection }
+import ./search { search }
+import ./sentences { say }
 
 with test_tabs
 
@@ -74,4 +78,29 @@ test "the rarity meter is full for a 31-match run, and lowest for an old record"
   at = tab.texts(css(".fact .sentence")).find_where(text => text.contains("is still"))
     else panic("an old record is listed")
   expect tab.count(css("#fact-{at + 1} .rarity .on")) == 1
+}
+
+// The proofs stop at `shortlist`, so this checks that the page shows what it gives.
+test "the page lists the best 25 facts for the selection in its address, in order" {
+  all = all_games()
+  ranking = search(all, Odds(all), Selection {
+    opponent: :fennick,
+    venue: :away,
+    seasons: Seasons { from: 1995, to: 2020 },
+  })
+
+  tab = open_tab("/?opponent=fennick&venue=away&from=1995&to=2020")
+  expect tab.texts(css(".fact .sentence")) == ranking.shortlist(none, 25).map(say)
+  tab.click("Firsts")
+  expect tab.texts(css(".fact .sentence")) == ranking.shortlist(:first, 25).map(say)
+}
+
+test "the chosen sentence stays while it's listed, and otherwise the best stands in" {
+  tab = open_tab("/")
+  tab.click(css("#fact-5"))
+  streak = tab.texts(css("blockquote"))
+  tab.click("Streaks")
+  expect tab.texts(css(".chosen .rank")) == ["2"] and tab.texts(css("blockquote")) == streak
+  tab.click("Records")
+  expect tab.texts(css("blockquote")) == tab.texts(css("#fact-1 .sentence"))
 }

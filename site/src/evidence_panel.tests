@@ -1,4 +1,4 @@
-import test_tabs { css, open_tab }
+import test_tabs { BrowserTab, css, open_tab }
 import ./fact_checker { games_described }
 import ./history { all_games }
 
@@ -31,4 +31,59 @@ test "choosing another sentence shows its evidence, starting from its proof" {
   tab.click(css("#fact-5"))
   expect tab.texts(css("blockquote")) == tab.texts(css("#fact-5 .sentence"))
   expect tab.texts(css(".evidence [aria-selected=true]")) == ["The run 21 matches"]
+}
+
+// The dates in the table, oldest first.
+fn dates_listed(tab: BrowserTab) -> List<Text> {
+  tab.texts(css("tbody td:nth-child(2)")).reversed()
+}
+
+test "each group has a tab that gives its size and its color, and lists its own matches" {
+  tab = open_tab("/")
+  tab.click(css("#fact-4"))
+  text = tab.texts(css("blockquote"))[0]
+  expect text.ends_with("avoided defeat since 24 October 2026, ending a run of 7 defeats.")
+  games = games_described(text, all_games())
+  last = games.size - 1
+  (equal, longer) = (end_of_last_defeats(games[..last - 7], 7), end_of_last_defeats(games, 8))
+  groups = [
+    ("The gap 7 matches", "proof", last - 7, last),
+    ("The match 1 match", "ending", last, last + 1),
+    ("The last time 1 match", "before", last - 8, last - 7),
+    ("Last equal gap 7 matches", "equal", equal - 7, equal),
+    ("Last longer gap 8 matches", "better", longer - 8, longer),
+  ]
+
+  expect tab.count(css(".evidence [role=tab]")) == groups.size
+  for (label, role, from, to) in groups {
+    tab.click(label)
+    expect tab.count(css(".evidence [aria-selected=true] .lit-{role}")) == 1
+    expect dates_listed(tab) == games[from..to].map(game => short_date(game.date))
+  }
+}
+
+fn end_of_last_defeats(games: [Game], count: Int) -> Int {
+  for end in reverse count..=games.size {
+    if games[end - count..end].all(game => game.scored < game.conceded) { return end }
+  }
+
+  panic("there's no such run")
+}
+
+test "a run that's longer than the panel is listed to its first match" {
+  tab = open_tab("/")
+  tab.click(css("#fact-2"))
+  text = tab.texts(css("blockquote"))[0]
+  expect text.ends_with("ending a run of 36 such scoring matches.")
+  games = games_described(text, all_games())
+  gap = games[games.size - 37..games.size - 1]
+  expect dates_listed(tab) == gap.map(game => short_date(game.date))
+}
+
+test "a run from the start of a span is at least that long, in the sentence and on its tab" {
+  tab = open_tab("/?team=brackwater&opponent=glasshaven&from=2024")
+  text = tab.texts(css("blockquote"))[0]
+  expect games_described(text, all_games()).size == 6
+  expect text.contains("lost at least their last 6 matches")
+  expect tab.texts(css(".evidence [role=tab]")) == ["The run at least 6 matches"]
 }

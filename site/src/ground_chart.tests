@@ -35,3 +35,12 @@ test "a ground that had closed, or hadn't opened, has no ring" {
   expect tab.texts(css(".unplayed")) == ["Beacon Park", "Kiln Street"]
   expect tab.count(css(".ring")) == 12
 }
+
+test "clearing the ground, or the seasons, leaves the other picks alone" {
+  tab = open_tab("/?team=corvale&opponent=fennick&venue=home&from=2000&to=2009")
+  tab.click("Clear ground")
+  expect tab.texts(css(".picked")) == ["Corvale", "Fennick", "2000/01 to 2009/10"]
+  tab.back()
+  tab.click("Clear seasons")
+  expect tab.texts(css(".picked")) == ["Corvale", "Fennick", "At home"]
+}

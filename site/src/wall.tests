@@ -42,3 +42,31 @@ test "a streak lights the last run that bettered it, which ends on the date in t
   expect length > tab.count(css(".wall .lit-proof"))
   expect_lit(tab, "lit-better", games[end + 1 - length..end + 1])
 }
+
+test "the last to equal a run is lit apart from the last to better it" {
+  tab = open_tab("/?team=harrowby")
+  tab.click(css("#fact-17"))
+  text = tab.texts(css("blockquote"))[0]
+  expect text
+    == "Harrowby have won their last 3 matches, their joint-longest such run since 3 November 2012."
+  games = games_described(text, all_games())
+  end = 1 + (games.find_where(game => "{game.date}" == "2012-11-03") else panic("they played then"))
+  equal = List
+      .filled_by(games.size - 5, i => i)
+      .last_where(i => { games[i..i + 3].all(game => game.scored > game.conceded) })
+    else panic("they've won three in a row before")
+  expect equal > end
+  expect_lit(tab, "lit-better", games[end - 4..end])
+  expect_lit(tab, "lit-equal", games[equal..equal + 3])
+  expect_lit(tab, "lit-proof", games[games.size - 3..])
+  expect tab.count(css(".wall i:not(.lit-none)")) == 4 + 3 + 1 + 3
+}
+
+test "the wall leaves dark what a ground or a span leaves out, and says how many were searched" {
+  tab = open_tab("/?team=aldermouth&opponent=corvale&venue=quayside&from=2000&to=2019")
+  expect tab.count(css(".wall i:not(.left-out)")) == 9
+  expect tab.texts(css("figcaption span")) == [
+    "Every Aldermouth match, a season to a column",
+    "The 9 matches searched for this fact are in color",
+  ]
+}
