@@ -1,5 +1,5 @@
 import test_tabs { css, open_tab, wait }
-import ./fact_checker { check_sentence }
+import ./fact_checker { check_sentence, hedges_heard }
 import ./history { all_games }
 import ./rarity { Odds }
 import ./scope { Seasons, Selection }
@@ -103,4 +103,39 @@ test "the chosen sentence stays while it's listed, and otherwise the best stands
   expect tab.texts(css(".chosen .rank")) == ["2"] and tab.texts(css("blockquote")) == streak
   tab.click("Records")
   expect tab.texts(css("blockquote")) == tab.texts(css("#fact-1 .sentence"))
+}
+
+test "a new selection starts from its best sentence, even if the chosen one is still listed" {
+  tab = open_tab("/")
+  tab.click(css("#fact-5"))
+  chosen = tab.texts(css("blockquote"))[0]
+  tab.click("Dunmarrow")
+  expect tab.texts(css(".fact .sentence"))[1..].has(chosen)
+  expect tab.texts(css(".chosen .rank")) == ["1"]
+}
+
+test "every hedge that's heard is underlined, and each sentence is tagged with its own kind" {
+  tab = open_tab("/?team=brackwater&from=2026")
+  sentences = tab.texts(css(".fact .sentence"))
+  expect sentences.any(text => text.contains("at least"))
+    and sentences.any(text => text.contains("joint-"))
+  for i, text in sentences {
+    expect tab.count(css("#fact-{i + 1} .hedge")) == hedges_heard(text)
+  }
+
+  kinds = sentences.map(kind_heard)
+  expect tab.texts(css(".kind")) == kinds and Set.of(kinds).size == 3
+}
+
+fn kind_heard(text: Text) -> Text {
+  if text.contains(" their last ") { return "Streak" }
+  if text.contains(" the first time ") { "First since" } else { "Record" }
+}
+
+test "a kind with nothing to say isn't mistaken for a selection with no matches" {
+  tab = open_tab("/?team=brackwater&opponent=glasshaven&from=2024")
+  tab.click("Firsts")
+  expect tab.is_visible("Nothing here is rare enough to be worth saying.")
+  tab.click("Show every kind")
+  expect tab.count(css(".fact")) > 0
 }

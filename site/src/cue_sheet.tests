@@ -44,3 +44,26 @@ test "lines can be dragged into a running order" {
   wait(1s)
   expect tab.texts(css(".cue")) == [sentences[1], sentences[0]]
 }
+
+test "a line that's pinned or copied keeps every hedge" {
+  tab = open_tab("/?team=dunmarrow&opponent=lythmoor&from=2020")
+  sentences = tab.texts(css(".fact .sentence"))
+  for hedge in ["Counting from ", " against ", "at least ", "joint-"] {
+    expect sentences.any(text => text.contains(hedge))
+  }
+
+  for i, text in sentences {
+    tab.press("c")
+    expect tab.copied() == text
+
+    // The key and the button agree about the line, or the second wouldn't take it off.
+    tab.press("p")
+    tab.click("Pin fact {i + 1}")
+    expect tab.texts(css(".cue-count")) == ["{i}"]
+    tab.click("Pin fact {i + 1}")
+    tab.press("j")
+  }
+
+  tab.click("Cue sheet")
+  expect tab.texts(css(".cue")) == sentences
+}

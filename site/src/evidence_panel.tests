@@ -87,3 +87,30 @@ test "a run from the start of a span is at least that long, in the sentence and 
   expect text.contains("lost at least their last 6 matches")
   expect tab.texts(css(".evidence [role=tab]")) == ["The run at least 6 matches"]
 }
+
+test "a row has its match's date, and a letter and a color for its result" {
+  tab = open_tab("/")
+  for rank in [1, 23] {
+    tab.click(css("#fact-{rank}"))
+    games = games_described(tab.texts(css("blockquote"))[0], all_games()).reversed()
+    listed = games[..tab.count(css("tbody td:nth-child(2)"))]
+    results = listed.map(game => {
+      letter = if game.scored == game.conceded {
+        "D"
+      } else if game.scored > game.conceded {
+        "W"
+      } else {
+        "L"
+      }
+
+      "{letter} {game.scored}–{game.conceded}"
+    })
+
+    expect results.any(result => result.starts_with("D"))
+    expect tab.texts(css("tbody td:nth-child(3)")) == results
+    expect tab.texts(css("tbody .win")) == results.filter(result => result.starts_with("W"))
+    expect tab.texts(css("tbody .defeat")) == results.filter(result => result.starts_with("L"))
+  }
+
+  expect dates_listed(tab).last() == "2 Jan 2027"
+}

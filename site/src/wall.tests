@@ -70,3 +70,15 @@ test "the wall leaves dark what a ground or a span leaves out, and says how many
     "The 9 matches searched for this fact are in color",
   ]
 }
+
+test "a condition that the search added darkens the wall too, and a cell tells of its match" {
+  tab = open_tab("/")
+  tab.click(css("#fact-2"))
+  expect tab.texts(css("blockquote"))[0].starts_with(
+    "Lythmoor’s 0–1 defeat to Glasshaven on 2 January 2027 was the first time they had failed to score at home"
+  )
+  expect tab.count(css(".wall i:not(.left-out)"))
+    == all_games().count(game => game.team == :lythmoor and game.is_home)
+  expect tab.attribute(css(".wall .lit-ending"), "data-tip")
+    == "2 Jan 2027: 0–1 defeat to Glasshaven at Tannery Row"
+}
