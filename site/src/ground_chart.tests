@@ -44,3 +44,13 @@ test "clearing the ground, or the seasons, leaves the other picks alone" {
   tab.click("Clear seasons")
   expect tab.texts(css(".picked")) == ["Corvale", "Fennick", "At home"]
 }
+
+test "with both clubs picked, only their own grounds have rings, which show the team's results" {
+  tab = open_tab("/?team=corvale&opponent=brackwater&venue=home")
+  visits = all_games().filter(game => game.team == :corvale and game.ground == :saltings)
+  wins = visits.count(game => game.scored > game.conceded)
+  defeats = visits.count(game => game.scored < game.conceded)
+  expect tab.attribute(css("[aria-label=Saltings]"), "data-tip")
+    == "Saltings, Brackwater: won {wins}, drew {visits.size - wins - defeats}, lost {defeats}"
+  expect tab.texts(css(".marker:not(.unplayed)")) == ["Saltings", "Rook Lane"]
+}

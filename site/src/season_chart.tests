@@ -75,3 +75,15 @@ test "the legend says whose results they are, and counts each match once" {
   tab.click("Away")
   expect tab.texts(css(".legend")) == ["Away sides won {defeats} drew {draws} lost {wins}"]
 }
+
+test "a column follows the opponent and the ground, and the legend says whose results they are" {
+  tab = open_tab("/?opponent=fennick&venue=away&from=1990&to=1990")
+  visits =
+    all_games().filter(game => game.team == :fennick and game.is_home and game.season == 1990)
+  wins = visits.count(game => game.scored < game.conceded)
+  draws = visits.count(game => game.scored == game.conceded)
+  expect tab.attribute(css(".season.selected"), "data-tip")
+    == "1990/91: won {wins}, drew {draws}, lost {11 - wins - draws}"
+  expect tab.texts(css(".legend"))
+    == ["Fennick’s opponents won {wins} drew {draws} lost {11 - wins - draws}"]
+}
