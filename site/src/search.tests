@@ -91,3 +91,22 @@ test "a streak isn't said again from the loser's side" {
 
   expect ranking.shortlist(:streak, 30).count(fact => sides.has(fact.finding.topic)) == 1
 }
+
+test "a run of defeats isn't lost behind the same matches without a win" {
+  said = listed(all_games(), Selection { team: :elmsworth, venue: :at(:plough_end) }, :streak)
+  expect said.map(say).has(
+    "Elmsworth have lost their last 5 matches at Plough End, their joint-longest such run on record."
+  )
+}
+
+test "scoring and keeping clean sheets are two things to say about the same matches" {
+  topics = listed(with_form("LWWWWWW"), Selection {}, :streak).map(fact => fact.finding.topic)
+  expect topics.has(:streak(:clean_sheet)) and topics.has(:streak(:scored))
+}
+
+test "a record isn't lost behind a line about the same match that's no record" {
+  said = listed(all_games(), Selection { team: :lythmoor, venue: :at(:beacon_park) }, :record)
+  expect said.map(say).has(
+    "Lythmoor’s 3–1 win over Aldermouth on 29 November 2025 was their joint-highest score at Beacon Park on record."
+  )
+}
