@@ -6,7 +6,7 @@ import ./feats { Feat, Measure }
 import ./findings { Finding, find, is_true_of }
 import ./league { Game }
 import ./marks { Mark, is_run, is_single }
-import ./search { Ranking }
+import ./search { Ranking, is_of_kind }
 import ./sentences { sentence }
 
 spec fn all_have(feat: Feat, games: [Game], from: Int, to: Int) -> Bool {
@@ -110,6 +110,36 @@ pub proof fn more_hedging_needs_a_rarer_feat(
         > sentence(listed[lower]).count(part => part.is_hedge()) {
     listed[upper].rarity > listed[lower].rarity
   }
+}
+
+// While the list has room, a fact is only left off it for a line that says as much.
+pub proof fn nothing_is_dropped_for_a_weaker_line(
+  ranking: Ranking,
+  kind: Kind?,
+  limit: Size,
+  fact: Fact,
+) {
+  require ranking.facts.has(fact) and is_of_kind(fact, kind)
+
+  spec listed = ranking.shortlist(kind, limit)
+  claim listed.size == limit or listed.has(fact) or any line in listed { says_as_much(line, fact) }
+}
+
+// The line takes in the fact's matches, and is a record if the fact is. If the fact is a run, then
+// anyone who hears the line knows that those matches made such a run.
+spec fn says_as_much(line: Fact, fact: Fact) -> Bool {
+  is_same_side = line.scope.team == fact.scope.team
+  (every game in fact.counted() {
+    any theirs in line.counted() { theirs.match_id == game.match_id }
+  })
+    and (fact.honor() is none or line.honor() is not none)
+    and if fact.finding.topic.contest() is :run(unsaid) {
+      line.finding.topic.contest() is :run(said) and every game: Game {
+        if said.holds(game) {
+          unsaid.holds(if is_same_side { game } else { game.reversed() })
+        }
+      }
+    }
 }
 
 // The latest game is always sized up, if it has a size.
