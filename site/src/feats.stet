@@ -15,20 +15,65 @@ pub type Feat =
   | conceded
   | scored_under_three
 
-pub fn Feat.holds(self, game: Game) -> Bool {
+pub fn Feat.holds(self, game: Game) -> Bool { @fits(game.scored, game.conceded) }
+
+fn Feat.fits(self, scored: u8, conceded: u8) -> Bool {
   match self {
-    :won => game.scored > game.conceded
-    :drew => game.scored == game.conceded
-    :lost => game.scored < game.conceded
-    :unbeaten => game.scored >= game.conceded
-    :winless => game.scored <= game.conceded
-    :no_draw => game.scored != game.conceded
-    :scored => game.scored > 0
-    :failed_to_score => game.scored == 0
-    :clean_sheet => game.conceded == 0
-    :conceded => game.conceded > 0
-    :scored_under_three => game.scored < 3
+    :won => scored > conceded
+    :drew => scored == conceded
+    :lost => scored < conceded
+    :unbeaten => scored >= conceded
+    :winless => scored <= conceded
+    :no_draw => scored != conceded
+    :scored => scored > 0
+    :failed_to_score => scored == 0
+    :clean_sheet => conceded == 0
+    :conceded => conceded > 0
+    :scored_under_three => scored < 3
   }
+}
+
+// Whatever the score, if a club has the feat `said` then it has `feat` too, or else its opponent
+// does if they aren't the same side.
+pub spec fn is_implied(feat: Feat, said: Feat, is_same_side: Bool) -> Bool {
+  every us: u8 {
+    every them: u8 {
+      if said.fits(us, them) {
+        if is_same_side { feat.fits(us, them) } else { feat.fits(them, us) }
+      }
+    }
+  }
+}
+
+pub fn Feat.follows_from(self, said: Feat, is_same_side: Bool) -> Bool {
+  claim result == is_implied(self, said, is_same_side)
+
+  known: Feat? = if is_same_side { said } else { said.reversed() }
+  known is some(feat) and feat.implies(self)
+}
+
+table Feat.implies(self, other: Feat) -> Bool {
+  :won             | :unbeaten or :no_draw or :scored  => true
+  :drew            | :unbeaten or :winless             => true
+  :lost            | :winless or :no_draw or :conceded => true
+  :failed_to_score | :winless or :scored_under_three   => true
+  :clean_sheet     | :unbeaten                         => true
+  _                | _                                 => self == other
+}
+
+// The same feat as the opponent sees it, if there's a name for that.
+table Feat.reversed(self) -> Feat? {
+  :won                => :lost
+  :drew               => :drew
+  :lost               => :won
+  :unbeaten           => :winless
+  :winless            => :unbeaten
+  :no_draw            => :no_draw
+  :scored             => :conceded
+  :failed_to_score    => :clean_sheet
+  :clean_sheet        => :failed_to_score
+  :conceded           => :scored
+  :scored_under_three => none
 }
 
 pub type Measure = winning_margin | losing_margin | goals_scored | total_goals | crowd

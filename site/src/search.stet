@@ -1,6 +1,6 @@
 // Searches a selection for facts that are worth saying, and puts the best first.
 import ./facts { Fact, Kind, facts_in, kind_of }
-import ./feats { Feat, Measure }
+import ./feats { Feat, Measure, is_implied }
 import ./findings { Topic }
 import ./league { Game }
 import ./rarity { Odds }
@@ -190,18 +190,24 @@ pub spec fn is_covered(fact: Fact, listed: [Fact]) -> Bool {
     or any better in listed { merit(better) >= merit(fact) and is_repeat(fact, better) }
 }
 
-// A repeat counts no match that the other fact doesn't. It's the same thing said of the same team,
-// or else the same kind of thing said of just as many matches.
+// A repeat counts no match that the other fact doesn't, and is only a record if the other is. It's
+// the same thing said of the same team, or else the same kind of thing said of just as many
+// matches, and then a run has to follow from the other.
 pub spec fn is_repeat(fact: Fact, better: Fact) -> Bool {
   (topic, other) = (fact.finding.topic, better.finding.topic)
   (every game in fact.counted() {
     any theirs in better.counted() { theirs.match_id == game.match_id }
   })
+    and (fact.honor() is none or better.honor() is not none)
     and ((fact.scope.team == better.scope.team and topic == other)
       or (fact.counted().size == better.counted().size
         and kind_of(topic) == kind_of(other)
         and is_about_results(topic) == is_about_results(other)
-        and (topic.contest() == :single(:crowd)) == (other.contest() == :single(:crowd))))
+        and (topic.contest() == :single(:crowd)) == (other.contest() == :single(:crowd))
+        and if topic.contest() is :run(feat) {
+          other.contest() is :run(said)
+            and is_implied(feat, said, fact.scope.team == better.scope.team)
+        }))
 }
 
 spec fn is_about_results(topic: Topic) -> Bool {
@@ -209,15 +215,27 @@ spec fn is_about_results(topic: Topic) -> Bool {
 }
 
 // "Unbeaten in 5" repeats "won 5", as does the loser's "lost 5", and "won 3 at home" repeats it if
-// those are among the 5.
+// those are among the 5. But "won 5" says more than "unbeaten in 5", so it's no repeat of that.
 fn repeats(fact: Fact, better: Fact) -> Bool {
   claim result == is_repeat(fact, better)
 
   (topic, games, others) = (fact.finding.topic, fact.counted(), better.counted())
   is_same_story = fact.scope.team == better.scope.team and topic == better.finding.topic
-  is_reworded = games.size == others.size and gist(topic) == gist(better.finding.topic)
+  is_reworded = games.size == others.size
+    and gist(topic) == gist(better.finding.topic)
+    and is_told_by(fact, better)
+  hides_a_record = fact.honor() is not none and better.honor() is none
   (is_same_story or is_reworded)
+    and not hides_a_record
     and games.all(game => others.any(other => other.match_id == game.match_id))
+}
+
+// Whether the better fact's sentence tells what happened in these same matches. One that's about a
+// single match always does, since it gives the score.
+fn is_told_by(fact: Fact, better: Fact) -> Bool {
+  :run(feat) = fact.finding.topic.contest() else return true
+  :run(said) = better.finding.topic.contest() else return false
+  feat.follows_from(said, fact.scope.team == better.scope.team)
 }
 
 type Theme = results | goals | crowds

@@ -8,8 +8,9 @@ fn listed(games: [Game], selection: Selection, kind: Kind?) -> List<Fact> {
 
 test "each streak is said once, with the fewest conditions and from one side" {
   streaks = listed(with_form("LWWWWWW"), Selection {}, :streak)
-  expect streaks.map(fact => (fact.finding.topic, fact.hedges()))
-    == [(:streak(:clean_sheet), 0), (:streak(:won), 0), (:streak(:no_draw), 1)]
+  expect streaks.map(fact => (fact.finding.topic, fact.hedges())) == [
+    (:streak(:clean_sheet), 0), (:streak(:won), 0), (:streak(:scored), 0), (:streak(:no_draw), 1),
+  ]
 }
 
 test "a condition is added where it turns up a streak that's rare enough" {
