@@ -114,3 +114,18 @@ test "a row has its match's date, and a letter and a color for its result" {
 
   expect dates_listed(tab).last() == "2 Jan 2027"
 }
+
+// How many of the table's rows can be read whole inside the panel.
+fn rows_in_sight(tab: BrowserTab) -> Int {
+  panel = tab.bounding_box(css(".evidence"))
+  tab.bounding_boxes(css("tbody td:nth-child(2)"))
+    .count(row => row.y + row.height <= panel.y + panel.height)
+}
+
+test "a long sentence leaves room for its matches on a tablet" {
+  tab = open_tab("/?opponent=kestrel_bay&venue=away&from=1999&to=2020")
+  tab.resize(1024, 768)
+  tab.click("Firsts")
+  expect tab.texts(css("blockquote"))[0].ends_with("a run of 10 such matches without a draw.")
+  expect rows_in_sight(tab) >= 3
+}
