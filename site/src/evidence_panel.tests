@@ -129,3 +129,20 @@ test "a long sentence leaves room for its matches on a tablet" {
   expect tab.texts(css("blockquote"))[0].ends_with("a run of 10 such matches without a draw.")
   expect rows_in_sight(tab) >= 3
 }
+
+// No sentence is much longer than this one, which has every sort of hedge that a first can have.
+test "at any size of window, the longest sentence is shown whole with its wall and some matches" {
+  set_time_limit(120s)
+  tab = open_tab("/?team=harrowby&opponent=mirefield&venue=sedge_meadow&from=1999&to=2009")
+  at = tab.texts(css(".fact .sentence")).find_where(text => text.size >= 250)
+    else panic("a long sentence is listed")
+  tab.click(css("#fact-{at + 1}"))
+  for width in [320, 390, 800, 801, 844, 1024, 1101, 1366, 1920] {
+    for height in [390, 768, 1080] {
+      tab.resize(width, height)
+      (panel, quote) = (tab.bounding_box(css(".evidence")), tab.bounding_box(css("blockquote")))
+      expect panel.y <= quote.y and quote.y + quote.height <= tab.bounding_box(css(".wall")).y
+      expect rows_in_sight(tab) >= 3
+    }
+  }
+}
