@@ -49,8 +49,9 @@ html, body { background: var(--night); color: var(--text); }
 .charts { display: grid; grid-template-columns: minmax(0, 5fr) minmax(0, 5fr) minmax(0, 6fr) minmax(0, 8fr); gap: 0.75rem; }
 .findings { display: grid; grid-template-columns: minmax(0, 5fr) minmax(0, 6fr); gap: 0.75rem; }
 
-/* On a desk, everything fits in the window and the two lists scroll inside it. */
-.findings { height: max(32rem, 100dvh - 25.2rem); }
+/* On a desk, everything fits in the window and the two lists scroll inside it. The panels only grow
+   when a sentence would leave no room for its matches. */
+.findings { min-height: max(32rem, 100dvh - 25.2rem); }
 
 /* On a smaller screen, the charts become a row to swipe through. */
 @media (max-width: 1100px) {
@@ -62,7 +63,7 @@ html, body { background: var(--night); color: var(--text); }
   .booth { padding-inline: 0.6rem; }
   .masthead { column-gap: 0.5rem; }
   .masthead h1 { font-size: 1.2rem; }
-  .findings { grid-template-columns: minmax(0, 1fr); grid-template-rows: 27rem 44rem; height: auto; }
+  .findings { grid-template-columns: minmax(0, 1fr); grid-template-rows: 27rem minmax(44rem, auto); min-height: 0; }
 }
 
 /* These light a match up, wherever it's drawn. */

@@ -1,4 +1,4 @@
-.evidence { display: flex; flex-direction: column; gap: 0.5rem; min-height: 0; padding: 0.9rem 1rem 0; overflow: hidden; }
+.evidence { display: flex; flex-direction: column; gap: 0.5rem; padding: 0.9rem 1rem 0; overflow: hidden; }
 blockquote { margin: 0; padding: 0; border: 0; font-size: 1.16rem; }
 
 .evidence :global([role="tablist"]) { flex: none; gap: 0 0.25rem; }
@@ -7,7 +7,8 @@ blockquote { margin: 0; padding: 0; border: 0; font-size: 1.16rem; }
 .exhibit { text-align: start; line-height: 1.2; }
 .exhibit small { display: block; color: var(--dim); font-weight: 400; }
 
-.listing { display: flex; flex: 1; min-height: 0; margin: -0.5rem -1rem 0; padding: 0; }
+/* The table asks for the height of its header and three rows, however many it has. */
+.listing { display: flex; flex: 1; contain: size; min-height: 125px; margin: -0.5rem -1rem 0; padding: 0; }
 .games { flex: 1; max-height: 100%; border: 0; border-radius: 0; }
 .games :global(:is(td, th):last-child) { padding-inline-end: 1rem; }
 .games :global(td), .games :global(th) { height: auto; padding: 0.25rem 0.5rem; white-space: nowrap; font-variant-numeric: tabular-nums; }

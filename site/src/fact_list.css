@@ -1,4 +1,4 @@
-.facts { display: flex; flex-direction: column; min-height: 0; padding: 0; }
+.facts { display: flex; flex-direction: column; contain: size; padding: 0; }
 .facts > header {
   display: flex; flex-wrap: wrap; align-items: center; justify-content: space-between;
   gap: 0 1rem; padding: 0.35rem 1rem 0; border-bottom: 1px solid var(--line);
