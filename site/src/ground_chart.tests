@@ -54,3 +54,11 @@ test "with both clubs picked, only their own grounds have rings, which show the 
     == "Saltings, Brackwater: won {wins}, drew {visits.size - wins - defeats}, lost {defeats}"
   expect tab.texts(css(".marker:not(.unplayed)")) == ["Saltings", "Rook Lane"]
 }
+
+test "a click on the end of Kiln Street's name picks Kiln Street" {
+  tab = open_tab("/")
+  tab.point_at(css("[aria-label=Ground] > svg"), 254.0, 123.0)
+  tab.pointer_down()
+  tab.pointer_up()
+  expect tab.texts(css(".picked")) == ["Kiln Street"]
+}
