@@ -1,5 +1,6 @@
 import test_tabs { css, open_tab }
 import ./history { all_games }
+import ./league { Ground }
 
 with test_tabs
 
@@ -61,4 +62,24 @@ test "a click on the end of Kiln Street's name picks Kiln Street" {
   tab.pointer_down()
   tab.pointer_up()
   expect tab.texts(css(".picked")) == ["Kiln Street"]
+}
+
+test "the pointer is on a ground at every edge of its ring and every corner of its name" {
+  set_time_limit(120s)
+  tab = open_tab("/")
+  chart = css("section[aria-label=Ground]")
+  edges = [(0.05, 0.5), (0.95, 0.5), (0.5, 0.05), (0.5, 0.95)]
+  corners = [(0.05, 0.2), (0.95, 0.2), (0.05, 0.8), (0.95, 0.8)]
+  for ground in Ground.all {
+    for (part, points) in [(".ring", edges), ("text", corners)] {
+      shape = tab.bounding_box(css("[aria-label='{ground.title}'] {part}"))
+      origin = tab.bounding_box(chart)
+      for (across, down) in points {
+        x = shape.x - origin.x + across * shape.width
+        y = shape.y - origin.y + down * shape.height
+        tab.point_at(chart, x, y)
+        expect tab.texts(css(".marker:hover")) == ["{ground.title}"]
+      }
+    }
+  }
 }
