@@ -3,7 +3,8 @@ svg { flex: 1 1 13.5rem; width: 100%; height: 0; min-height: 0; }
 
 .marker { cursor: pointer; outline: none; }
 .marker text { fill: var(--text); font-size: 10px; text-anchor: middle; }
-.halo { fill: none; stroke-width: 1.5; }
+/* The halo and the name take the clicks. A box around both would cover a neighbor's name. */
+.halo { fill: none; stroke-width: 1.5; pointer-events: all; }
 .marker:hover .halo { stroke: var(--dim); }
 .marker[aria-pressed="true"] .halo { stroke: var(--proof); }
 .marker[aria-pressed="true"] text { fill: var(--proof); font-weight: 700; }

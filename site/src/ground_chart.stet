@@ -90,7 +90,6 @@ view Marker(ground: Ground, is_picked: Bool) {
     on.keydown.enter={toggle()}
     on.keydown.space.prevent={toggle()}
   >
-    <rect x="-26" y="-17" width="52" height="44" fill="transparent"/>
     <circle class="halo" r="15"/>
     if @results.played() > 0 { <Ring results={@results}/> }
     <circle r="3.5" fill={ground.club.color}/>
