@@ -1,4 +1,4 @@
-import test_tabs { css, open_tab, wait }
+import test_tabs { BrowserTab, css, open_tab, wait }
 
 with test_tabs
 
@@ -66,4 +66,20 @@ test "a line that's pinned or copied keeps every hedge" {
 
   tab.click("Cue sheet")
   expect tab.texts(css(".cue")) == sentences
+}
+
+// Saves these lines as another tab would while this one is frozen, and so doesn't hear of it.
+fn save_unheard(tab: BrowserTab, lines: [Text]) {
+  tab.hide()
+  tab.store(:local, "cue-sheet", json.encode(Cues { lines }), is_heard: false)
+  tab.show()
+}
+
+test "pinning a line that another tab has pinned doesn't take it off" {
+  tab = open_tab("/")
+  line = tab.texts(css("#fact-1 .sentence"))[0]
+  save_unheard(tab, [line])
+  expect tab.attribute("Pin fact 1", "aria-pressed") == "false"
+  tab.click("Pin fact 1")
+  expect tab.texts(css(".cue-count")) == ["1"]
 }
