@@ -83,3 +83,34 @@ test "pinning a line that another tab has pinned doesn't take it off" {
   tab.click("Pin fact 1")
   expect tab.texts(css(".cue-count")) == ["1"]
 }
+
+type Control = pin_button | pin_key | remove_button
+
+test "a control does what it offers, whatever another tab has saved meanwhile" (
+  control: Control,
+  looks_pinned: Bool,
+  is_saved: Bool,
+) {
+  set_time_limit(120s)
+  tab = open_tab("/?team=corvale")
+  line = tab.texts(css("#fact-1 .sentence"))[0]
+  takes_off = looks_pinned or control == :remove_button
+  if takes_off { tab.click("Pin fact 1") }
+  if control == :remove_button { tab.click("Cue sheet") }
+  saved: List<Text> = if is_saved { ["Above", line, "Below"] } else { ["Above", "Below"] }
+  save_unheard(tab, saved)
+  match control {
+    :pin_button => tab.click("Pin fact 1")
+    :pin_key => tab.press("p")
+    :remove_button => tab.click("Remove: {line}")
+  }
+
+  if control != :remove_button { tab.click("Cue sheet") }
+  expected: List<Text> = match (takes_off, is_saved) {
+    (true, _) => ["Above", "Below"]
+    (false, true) => ["Above", line, "Below"]
+    (false, false) => ["Above", "Below", line]
+  }
+
+  expect tab.texts(css(".cue")) == expected
+}
