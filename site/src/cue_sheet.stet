@@ -13,11 +13,13 @@ Cues is Json
 live cues = storage.slot("cue-sheet", Cues {})
 live lines = @cues.value.lines
 
+// This goes by what she can see, since another tab may have saved a change that this one missed.
 pub fn toggle_cue(line: Text) {
+  looks_pinned = @lines.has(line)
   @cues.change(saved => {
-    if saved.lines.has(line) {
+    if looks_pinned {
       saved.lines.retain(other => other != line)
-    } else {
+    } else if not saved.lines.has(line) {
       saved.lines.push(line)
     }
   })

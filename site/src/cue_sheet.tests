@@ -86,15 +86,13 @@ test "pinning a line that another tab has pinned doesn't take it off" {
 
 type Control = pin_button | pin_key | remove_button
 
-test "a control does what it offers, whatever another tab has saved meanwhile" (
-  control: Control,
-  looks_pinned: Bool,
-  is_saved: Bool,
-) {
+test "a control does what it offers, whatever another tab has saved meanwhile" {
   set_time_limit(120s)
+  control = each(Control.all)
+  takes_off = control == :remove_button or each(false, true)
+  is_saved = each(false, true)
   tab = open_tab("/?team=corvale")
   line = tab.texts(css("#fact-1 .sentence"))[0]
-  takes_off = looks_pinned or control == :remove_button
   if takes_off { tab.click("Pin fact 1") }
   if control == :remove_button { tab.click("Cue sheet") }
   saved: List<Text> = if is_saved { ["Above", line, "Below"] } else { ["Above", "Below"] }
