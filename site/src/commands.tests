@@ -25,3 +25,11 @@ test "the help lists the keys" {
   tab.click("Close")
   expect not tab.is_visible("Next sentence")
 }
+
+test "a line stays pinned if the key is held a moment too long" {
+  tab = open_tab("/?team=corvale")
+  tab.key_down("p")
+  tab.key_repeat("p")
+  tab.key_up("p")
+  expect tab.texts(css(".cue-count")) == ["1"]
+}
