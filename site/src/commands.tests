@@ -33,3 +33,14 @@ test "a line stays pinned if the key is held a moment too long" {
   tab.key_up("p")
   expect tab.texts(css(".cue-count")) == ["1"]
 }
+
+test "holding a key does the same as pressing it once, except that j and k go on moving" {
+  key = each("j", "k", "p", "c", "x", "?")
+  (held, pressed) = (open_tab("/?team=corvale"), open_tab("/?team=corvale", browser: "other"))
+  for tab in [held, pressed] { tab.click(css("#fact-5")) }
+  held.key_down(key)
+  for _ in 0..3 { held.key_repeat(key) }
+  held.key_up(key)
+  for _ in 0..(if key is "j" | "k" { 4 } else { 1 }) { pressed.press(key) }
+  expect held.screen() == pressed.screen()
+}
