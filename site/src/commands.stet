@@ -22,6 +22,7 @@ var is_help_open = false
 
 pub fn press(key: KeyEvent) {
   order = @listener.press(key, commands) else return
+  if key.repeat and order is not :next | :previous { return }
   match order {
     :next => move_by(1)
     :previous => move_by(-1)

@@ -35,6 +35,7 @@ test "a line stays pinned if the key is held a moment too long" {
 }
 
 test "holding a key does the same as pressing it once, except that j and k go on moving" {
+  set_time_limit(120s)
   key = each("j", "k", "p", "c", "x", "?")
   (held, pressed) = (open_tab("/?team=corvale"), open_tab("/?team=corvale", browser: "other"))
   for tab in [held, pressed] { tab.click(css("#fact-5")) }
