@@ -1,6 +1,7 @@
 import test_tabs { BrowserTab, css, open_tab }
 import ./fact_checker { games_described }
 import ./history { all_games }
+import ./reading { dates_listed }
 
 with test_tabs
 
@@ -31,11 +32,6 @@ test "choosing another sentence shows its evidence, starting from its proof" {
   tab.click(css("#fact-5"))
   expect tab.texts(css("blockquote")) == tab.texts(css("#fact-5 .sentence"))
   expect tab.texts(css(".evidence [aria-selected=true]")) == ["The run 21 matches"]
-}
-
-// The dates in the table, oldest first.
-fn dates_listed(tab: BrowserTab) -> List<Text> {
-  tab.texts(css("tbody td:nth-child(2)")).reversed()
 }
 
 test "each group has a tab that gives its size and its color, and lists its own matches" {
