@@ -6,7 +6,9 @@ import ./feats { Feat, Measure }
 import ./findings { Finding, find, is_true_of }
 import ./league { Game }
 import ./marks { Mark, is_run, is_single }
-import ./search { Ranking, is_of_kind }
+import ./rarity { Odds }
+import ./scope { Selection, is_tried }
+import ./search { Ranking, is_of_kind, search }
 import ./sentences { sentence }
 
 spec fn all_have(feat: Feat, games: [Game], from: Int, to: Int) -> Bool {
@@ -161,4 +163,22 @@ pub proof fn an_old_record_is_never_missed(measure: Measure, games: [Game], at: 
   claim find(:biggest(measure), games) is not none
 
   prove is_single(measure, games, Mark { from: at, to: at + 1, size: measure.size_of(games[at]) })
+}
+
+// Under the selection's own conditions, the search has each record, whenever it was set or last
+// equaled, and however common that is.
+pub proof fn a_record_never_drops_out(all: [Game], odds: Odds, selection: Selection, fact: Fact) {
+  require is_tried(fact.scope, selection) and fact.scope == selection.for_team(fact.scope.team)
+  require fact.is_drawn_from(all) and fact.is_rated_by(odds) and tells_of_a_record(fact)
+  claim search(all, odds, selection).facts.has(fact)
+}
+
+spec fn tells_of_a_record(fact: Fact) -> Bool {
+  fact.finding.topic is not :first(_)
+    and fact.finding.better is none
+    and fact.games.size >= 5
+    and if fact.finding.topic.contest() is :run(feat) {
+      fact.counted().size >= 3
+        and feat is :won | :unbeaten | :lost | :winless | :clean_sheet | :failed_to_score
+    }
 }

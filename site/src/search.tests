@@ -111,3 +111,27 @@ test "a record isn't lost behind a line about the same match that's no record" {
     "Lythmoor’s 3–1 win over Aldermouth on 29 November 2025 was their joint-highest score at Beacon Park on record."
   )
 }
+
+type Goals = u8 where it <= 2
+
+test "one more match never takes a record out of the search, or makes it smaller" (
+  scores: List<(Goals, Goals)>,
+) {
+  games = with_scores(scores.map(score => (u8(score.0), u8(score.1))))
+  selection = Selection { team: :corvale, opponent: :fennick, venue: :home }
+  var records = List<Fact>()
+  for played in 0..=games.size {
+    bests = search(games[..played], Odds(games), selection).facts.filter(fact => {
+      fact.finding.better is none and fact.finding.topic is not :first(_)
+    })
+
+    for record in records {
+      expect bests.any(best => {
+        best.finding.topic.contest() == record.finding.topic.contest()
+          and best.finding.mark.size >= record.finding.mark.size
+      })
+    }
+
+    records.append(bests.filter(fact => fact.finding.topic is :longest(_) | :biggest(_)))
+  }
+}
