@@ -20,12 +20,11 @@ const news_topics: List<Topic> = Feat.all.map(feat => Topic.first(feat))
   + Feat.all.filter(feat => feat != :scored_under_three).map(feat => Topic.streak(feat))
   + Measure.all.map(measure => Topic.latest(measure))
 
+// The feats whose longest runs are kept as records.
+const record_feats: List<Feat> = [:won, :unbeaten, :lost, :winless, :clean_sheet, :failed_to_score]
+
 const all_topics: List<Topic> = news_topics
-  + [
-    :longest(:won), :longest(:unbeaten), :longest(:lost), :longest(:winless),
-    :longest(:clean_sheet),
-    :longest(:failed_to_score),
-  ]
+  + record_feats.map(feat => Topic.longest(feat))
   + Measure.all.map(measure => Topic.biggest(measure))
 
 // The two lists have just the topics that `is_searched` asks for.
@@ -91,9 +90,11 @@ pub spec fn belongs(fact: Fact, all: [Game], odds: Odds, selection: Selection) -
 pub spec fn is_news(fact: Fact, selection: Selection) -> Bool {
   added = Int(fact.scope.opponent != selection.opponent) + Int(fact.scope.venue != selection.venue)
   (is_rare, length) = (fact.rarity >= 25 + 30 * added, fact.finding.mark.size)
+  is_record = fact.finding.better is none and fact.games.size >= 5
   is_enough = match fact.finding.topic {
-    :streak(_) | :first(_) => is_rare and length >= 3
-    :latest(_) => is_rare and fact.games.size >= 5
+    :streak(feat) => length >= 3 and (is_rare or (is_record and is_searched(:longest(feat), added)))
+    :first(_) => is_rare and length >= 3
+    :latest(_) => fact.games.size >= 5 and (is_rare or (is_record and added == 0))
     :longest(_) => length >= 3 and fact.games.size >= 5
     :biggest(_) => fact.games.size >= 5
   }
@@ -137,9 +138,13 @@ fn is_worth_saying(fact: Fact, added_conditions: Int) -> Bool {
   is_rare = fact.rarity >= least_rarity + rarity_per_condition * added_conditions
   is_long = fact.finding.mark.size >= shortest_run
   has_rivals = fact.games.size >= fewest_games_for_a_record
+
+  // What would be listed as an old record needn't be rare while it's new.
+  is_record = added_conditions == 0 and has_rivals and fact.finding.better is none
   match fact.finding.topic {
-    :streak(_) | :first(_) => is_rare and is_long
-    :latest(_) => is_rare and has_rivals
+    :streak(feat) => is_long and (is_rare or (is_record and record_feats.has(feat)))
+    :first(_) => is_rare and is_long
+    :latest(_) => is_record or (is_rare and has_rivals)
     :longest(_) => is_long and has_rivals
     :biggest(_) => has_rivals
   }
