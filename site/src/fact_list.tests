@@ -1,5 +1,5 @@
 import test_tabs { css, open_tab }
-import ./reading { choose_line, chosen_tags, dates_listed }
+import ./reading { choose_line, chosen_tags, dates_listed, group_names }
 
 with test_tabs
 
@@ -12,4 +12,32 @@ test "a record is listed when the latest match equals it, however soon after the
   expect chosen_tags(tab) == ["2 hedges", "Equals record"]
   tab.click("Last to equal it 1 match")
   expect dates_listed(tab) == ["4 Oct 2025"] and tab.texts(css("tbody .win")) == ["W 4–0"]
+}
+
+test "a run from a club's first match at a new ground is exact" {
+  tab = open_tab("/?team=fennick&venue=lantern_field")
+  choose_line(
+    tab,
+    "Fennick’s longest run of matches without a win at Lantern Field on record is 13, from 26 January 2002 to 18 January 2014.",
+  )
+  expect chosen_tags(tab) == ["1 hedge", "Outright record"]
+  expect group_names(tab) == ["The run 13 matches"]
+  choose_line(
+    tab,
+    "Fennick have gone without a win in their last 5 matches at Lantern Field, their joint-longest such run since 18 January 2014.",
+  )
+  expect group_names(tab).last() == "Last to better it 13 matches"
+}
+
+test "it's only at least that long if the seasons start after the ground's first" {
+  run = "Fennick’s longest run of matches without a win at Lantern Field in that span is"
+  tab = open_tab("/?team=fennick&venue=lantern_field&from=2001")
+  choose_line(tab, "Counting from 2001/02, {run} 13, from 26 January 2002 to 18 January 2014.")
+  expect chosen_tags(tab)[0] == "2 hedges" and group_names(tab) == ["The run 13 matches"]
+  tab.visit("/?team=fennick&venue=lantern_field&from=2002")
+  choose_line(
+    tab,
+    "Counting from 2002/03, {run} at least 12, from 1 March 2003 to 18 January 2014.",
+  )
+  expect chosen_tags(tab)[0] == "3 hedges" and group_names(tab) == ["The run at least 12 matches"]
 }

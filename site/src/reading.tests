@@ -12,6 +12,9 @@ pub fn chosen_tags(tab: BrowserTab) -> List<Text> {
   tab.texts(css(".chosen .hedges")) + tab.texts(css(".chosen .record"))
 }
 
+// The title and size of each group of the evidence.
+pub fn group_names(tab: BrowserTab) -> List<Text> { tab.texts(css(".evidence [role=tab]")) }
+
 // The dates in the table, oldest first.
 pub fn dates_listed(tab: BrowserTab) -> List<Text> {
   tab.texts(css("tbody td:nth-child(2)")).reversed()
