@@ -3,6 +3,7 @@ import ./facts { Fact }
 import ./findings { Finding }
 import ./league { Game }
 import ./marks { Mark }
+import ./scope { has_no_earlier_match }
 
 pub type Role =
   | proof   // The games that the sentence counts, or the one that it's about.
@@ -44,12 +45,14 @@ pub fn exhibits(fact: Fact) -> List<Exhibit> {
       and exhibit.games[..] == fact.games[from..to]
   }
 
-  // Any run that's listed is "at least" that long if it begins at the first game.
+  // Any run that's listed is "at least" that long if it begins at the first game, unless no match
+  // can have come before that.
   claim every exhibit in result {
     exhibit.is_open_ended
       == (exhibit.role is :proof | :better | :equal
         and fact.finding.topic.contest() is :run(_)
-        and place_of(exhibit.role, fact.finding) is some((0, _)))
+        and place_of(exhibit.role, fact.finding) is some((0, _))
+        and not has_no_earlier_match(fact.scope))
   }
 
   var found: List<Exhibit> = [of_mark(fact, :proof, fact.finding.mark)]

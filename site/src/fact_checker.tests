@@ -26,7 +26,8 @@ fn number_after(text: Str, marker: Str) -> Int {
   digits.replace(",", "").to_int() else panic("no number after '{marker}' in: {text}")
 }
 
-pub fn games_described(text: Str, all: [Game]) -> List<Game> {
+// The first and last seasons that a sentence counts.
+fn span_of(text: Str) -> (Int, Int) {
   var from = 0, to = 9999
   if text.starts_with("Counting from ") { from = number_after(text, "from ") }
   if text.contains(" the end of ") { to = number_after(text, " the end of ") }
@@ -35,6 +36,11 @@ pub fn games_described(text: Str, all: [Game]) -> List<Game> {
     to = from
   }
 
+  (from, to)
+}
+
+pub fn games_described(text: Str, all: [Game]) -> List<Game> {
+  (from, to) = span_of(text)
   body = if from == 0 and to == 9999 { text } else { after(text, ", ") }
   team = Club.all.first_where(club => body.starts_with(club.title)) else panic("no team in: {text}")
   opponent = Club.all.first_where(club => body.contains(" against {club.title}"))
@@ -69,6 +75,14 @@ pub fn hedges_heard(text: Str) -> Int {
 fn is_over(text: Str) -> Bool {
   text.contains(" the end of ")
     or (text.starts_with("Counting only ") and not text.starts_with("Counting only 2026/27"))
+}
+
+// Only the two new grounds have a first match that's in the books.
+fn may_reach_back(text: Str) -> Bool {
+  from = span_of(text).0
+  if text.contains(" at Beacon Park") { return from > 2009 }
+  if text.contains(" at Lantern Field") { return from > 2001 }
+  true
 }
 
 // Whether a game fits the first of these phrases that's in the text.
@@ -153,7 +167,7 @@ fn check_streak(text: Str, games: [Game]) {
   lengths = finished_runs(text, games)
   count = number_after(text, " their last ")
   expect lengths.last() == count
-  expect text.contains("at least") == (count == games.size)
+  expect text.contains("at least") == (count == games.size and may_reach_back(text))
   expect text.contains(if is_over(text) { " had " } else { " have " })
   check_comparison(text, games, lengths, games.size - 1)
 }
@@ -164,7 +178,7 @@ fn check_first(text: Str, games: [Game]) {
   expect named_game(text, games) == last and fits(deed, games[last])
   expect games[last - count..last].all(game => fits(run, game) and not fits(deed, game))
   expect not fits(run, games[last]) and (count == last or not fits(run, games[last - count - 1]))
-  expect text.contains("at least") == (count == last)
+  expect text.contains("at least") == (count == last and may_reach_back(text))
 
   // The wait is counted under the same conditions, and "such" is what says so.
   has_condition = deed.contains(" at ") or deed.contains(" away ") or deed.contains(" against ")
@@ -184,7 +198,7 @@ fn check_longest(text: Str, games: [Game]) {
   (from, to) = (position_of(after(body, ", from "), games), position_of(after(body, " to "), games))
   lengths = finished_runs(body, games)
   expect lengths[to] == count and to - from + 1 == count
-  expect text.contains("at least") == (from == 0)
+  expect text.contains("at least") == (from == 0 and may_reach_back(text))
   check_comparison(text, games, lengths, to)
 }
 

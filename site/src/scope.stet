@@ -87,6 +87,16 @@ pub fn Scope.conditions(self) -> List<Condition> {
 
 pub fn Scope.games(self, all: [Game]) -> List<Game> { all.filter(game => @admits(game)) }
 
+// No match can have come before a scope's first if it's at a ground that wasn't yet in use, either
+// when the data begins or in any season before the scope's.
+pub spec fn has_no_earlier_match(scope: Scope) -> Bool {
+  scope.venue is :at(ground) and every season: Season {
+    if season == first_season or season < scope.seasons.from {
+      ground.club.ground_in(season) != ground
+    }
+  }
+}
+
 pub spec fn is_within(scope: Scope, selection: Selection) -> Bool {
   (selection.team is none or selection.team == scope.team)
     and (selection.opponent is none or selection.opponent == scope.opponent)

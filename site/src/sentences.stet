@@ -3,7 +3,7 @@
 import ./facts { Fact }
 import ./feats { Feat, Measure }
 import ./league { Club, current_season, first_season, long_date }
-import ./scope { Condition }
+import ./scope { Condition, has_no_earlier_match }
 import ./wording
 
 pub type Part = words(Text) | team(Club) | count(Int) | condition(Condition) | at_least | joint
@@ -36,7 +36,9 @@ pub fn sentence(fact: Fact) -> List<Part> {
   }
 
   claim result.has(:at_least)
-    == (fact.finding.topic.contest() is :run(_) and fact.finding.mark.from == 0)
+    == (fact.finding.topic.contest() is :run(_)
+      and fact.finding.mark.from == 0
+      and not has_no_earlier_match(fact.scope))
   claim result.has(:joint)
     == (fact.finding.equal is not none and fact.finding.topic is not :first(_))
   claim result.count(part => part.is_hedge()) == fact.hedges()

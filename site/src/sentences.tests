@@ -3,7 +3,7 @@ import ./facts { facts_in }
 import ./feats { Feat, Measure }
 import ./findings { Topic }
 import ./history { all_games }
-import ./league { Club, Game, Season }
+import ./league { Club, Game, Ground, Season }
 import ./rarity { Odds }
 import ./samples { with_form, with_scores }
 import ./scope { Scope, Seasons, Selection, Venue }
@@ -134,4 +134,27 @@ test "every topic is worded truly, under every sort of condition and span" {
   }
 
   expect worded.size == every_topic.size
+}
+
+test "and at the grounds that opened or closed, with spans on either side of the move" {
+  set_time_limit(120s)
+  all = all_games()
+  odds = Odds(all)
+  moves: List<(Ground, Int)> = [
+    (:quayside, 2009), (:beacon_park, 2009), (:kiln_street, 2001), (:lantern_field, 2001),
+  ]
+  for (ground, year) in moves {
+    played = all.filter(game => game.ground == ground)
+    edges = [1987, year - 1, year, year + 1, 2026].map(edge => Season(edge))
+    for i, from in edges {
+      for to in edges[i..] {
+        selection = Selection { venue: :at(ground), seasons: Seasons { from, to } }
+        for team in Club.all {
+          for fact in facts_in(played, selection.for_team(team), every_topic, odds) {
+            check_fact(fact, played)
+          }
+        }
+      }
+    }
+  }
 }
