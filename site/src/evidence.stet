@@ -67,8 +67,7 @@ pub fn exhibits(fact: Fact) -> List<Exhibit> {
 }
 
 fn of_mark(fact: Fact, role: Role, mark: Mark) -> Exhibit {
-  is_open_ended = fact.finding.topic.contest().is_open_ended(mark)
-  Exhibit { role, games: fact.games_of(mark), is_open_ended }
+  Exhibit { role, games: fact.games_of(mark), is_open_ended: fact.is_open_ended(mark) }
 }
 
 pub fn title(fact: Fact, role: Role) -> Str {

@@ -74,7 +74,11 @@ pub fn Fact.game_before(self) -> read Game? {
   if @finding.topic.contest() is :run(_) and mark.from > 0 { @games[mark.from - 1] } else { none }
 }
 
-pub fn Fact.is_open_ended(self) -> Bool { @finding.topic.contest().is_open_ended(@finding.mark) }
+// A run that's under way at the first game may have begun earlier, so its size is only a minimum.
+// But nothing came before the first game at a new ground.
+pub fn Fact.is_open_ended(self, mark: Mark) -> Bool {
+  @finding.topic.contest() is :run(_) and mark.from == 0 and not @scope.starts_at_a_new_ground()
+}
 
 // A first makes no comparison, so it has no need to say that it's only joint.
 pub fn Fact.is_shared(self) -> Bool {
@@ -83,7 +87,7 @@ pub fn Fact.is_shared(self) -> Bool {
 
 // Each condition is a hedge, and so are "at least" and "joint".
 pub fn Fact.hedges(self) -> Int {
-  @scope.conditions().size + Int(@is_open_ended()) + Int(@is_shared())
+  @scope.conditions().size + Int(@is_open_ended(@finding.mark)) + Int(@is_shared())
 }
 
 pub fn Fact.score(self) -> Int { @rarity - hedge_cost * @hedges() }

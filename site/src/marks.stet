@@ -98,6 +98,3 @@ fn singles(measure: Measure, games: [Game]) -> List<Mark> {
 
   found
 }
-
-// A run that's under way at the first game may have begun earlier, so its size is only a minimum.
-pub fn Contest.is_open_ended(self, mark: Mark) -> Bool { self is :run(_) and mark.from == 0 }

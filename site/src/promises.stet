@@ -7,7 +7,7 @@ import ./findings { Finding, find, is_true_of }
 import ./league { Game }
 import ./marks { Mark, is_run, is_single }
 import ./rarity { Odds }
-import ./scope { Selection, is_tried }
+import ./scope { Selection, has_no_earlier_match, is_tried }
 import ./search { Ranking, is_of_kind, search }
 import ./sentences { sentence }
 
@@ -54,11 +54,13 @@ pub proof fn a_record_game_stands_alone(
   prove size == 0 or is_single(measure, games, Mark { from: at, to: at + 1, size })
 }
 
-// A run's length is only given as exact if a game before it is known to have lacked the feat.
-pub proof fn an_exact_run_has_a_known_start(finding: Finding, feat: Feat, games: [Game]) {
-  require is_true_of(finding, games) and finding.topic.contest() == :run(feat)
-  require not finding.topic.contest().is_open_ended(finding.mark)
-  claim finding.mark.from >= 1 and not feat.holds(games[finding.mark.from - 1])
+// A run's length is only given as exact if a game before it is known to have lacked the feat, or
+// there can't have been one.
+pub proof fn an_exact_run_has_a_known_start(fact: Fact, feat: Feat) {
+  require fact.finding.topic.contest() == :run(feat) and not sentence(fact).has(:at_least)
+
+  spec from = fact.finding.mark.from
+  claim if from == 0 { has_no_earlier_match(fact.scope) } else { not feat.holds(fact.games[from - 1]) }
 }
 
 // A run is never labeled as a best, even a joint one, if any stretch of games was longer.

@@ -97,6 +97,12 @@ pub spec fn has_no_earlier_match(scope: Scope) -> Bool {
   }
 }
 
+pub fn Scope.starts_at_a_new_ground(self) -> Bool {
+  claim result == has_no_earlier_match(self)
+
+  @venue is :at(ground) and ground.opened > first_season and @seasons.from <= ground.opened
+}
+
 pub spec fn is_within(scope: Scope, selection: Selection) -> Bool {
   (selection.team is none or selection.team == scope.team)
     and (selection.opponent is none or selection.opponent == scope.opponent)

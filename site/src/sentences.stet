@@ -128,7 +128,7 @@ fn words(text: Str) -> List<Part> { [:words(text)] }
 fn count(fact: Fact) -> List<Part> { [:count(fact.finding.mark.size)] }
 
 fn at_least(fact: Fact) -> List<Part> {
-  if fact.is_open_ended() { [:at_least] } else { [] }
+  if fact.is_open_ended(fact.finding.mark) { [:at_least] } else { [] }
 }
 
 fn joint(fact: Fact) -> List<Part> {
