@@ -41,3 +41,10 @@ test "it's only at least that long if the seasons start after the ground's first
   )
   expect chosen_tags(tab)[0] == "3 hedges" and group_names(tab) == ["The run at least 12 matches"]
 }
+
+test "the first season by itself isn't called the record" {
+  choose_line(
+    open_tab("/?team=corvale&from=1987&to=1987"),
+    "Counting only 1987/88, Corvale’s 6–3 win over Mirefield on 27 February 1988 was their biggest margin of victory in that span.",
+  )
+}
