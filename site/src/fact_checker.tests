@@ -130,10 +130,10 @@ fn check_comparison(text: Str, games: [Game], sizes: [Int], at: Int) {
   expect text.contains("joint-") == (sizes[from..].count(size => size == sizes[at]) > 1)
 }
 
-// Only a sentence that counts from the first season may speak for the whole record.
+// A sentence that's counting just some of the seasons never speaks for the whole record.
 fn check_reach(text: Str) {
-  is_partial = text.starts_with("Counting") and not text.starts_with("Counting only 1987")
-  expect text.contains(if is_partial { " in that span" } else { " on record" })
+  is_partial = text.starts_with("Counting")
+  expect text.contains(" in that span") == is_partial and text.contains(" on record") != is_partial
 }
 
 const month_names =
