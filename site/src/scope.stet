@@ -9,6 +9,9 @@ pub fn Seasons.between(one: Season, other: Season) -> Seasons {
   Seasons { from: min(one, other), to: max(one, other) }
 }
 
+// Whether these are all the seasons on record, as of the last of them. One by itself never is.
+pub fn Seasons.are_the_record(self) -> Bool { @from == first_season and @to > @from }
+
 pub data Selection {
   team: Club? = none,
   opponent: Club? = none,

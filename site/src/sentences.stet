@@ -2,7 +2,7 @@
 // that join them, so that claims can be made about them and the page can style them.
 import ./facts { Fact }
 import ./feats { Feat, Measure }
-import ./league { Club, current_season, first_season, long_date }
+import ./league { Club, current_season, long_date }
 import ./scope { Condition, has_no_earlier_match }
 import ./wording
 
@@ -150,5 +150,5 @@ fn reach(fact: Fact) -> Text {
 }
 
 fn all_time(fact: Fact) -> Text {
-  if fact.scope.seasons.from == first_season { "on record" } else { "in that span" }
+  if fact.scope.seasons.are_the_record() { "on record" } else { "in that span" }
 }
