@@ -43,8 +43,8 @@ test "it's only at least that long if the seasons start after the ground's first
 }
 
 test "the first season by itself isn't called the record" {
-  choose_line(
-    open_tab("/?team=corvale&from=1987&to=1987"),
-    "Counting only 1987/88, Corvale’s 6–3 win over Mirefield on 27 February 1988 was their biggest margin of victory in that span.",
+  tab = open_tab("/?team=corvale&from=1987&to=1987")
+  expect tab.texts(css(".fact .sentence")).has(
+    "Counting only 1987/88, Corvale’s 6–3 win over Mirefield on 27 February 1988 was their biggest margin of victory in that span."
   )
 }
