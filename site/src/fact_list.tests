@@ -48,3 +48,17 @@ test "the first season by itself isn't called the record" {
     "Counting only 1987/88, Corvale’s 6–3 win over Mirefield on 27 February 1988 was their biggest margin of victory in that span."
   )
 }
+
+test "a streak at a closed ground is in the past, and says when the ground closed" {
+  tab = open_tab("/?team=inchbarrow&venue=quayside")
+  choose_line(
+    tab,
+    "Inchbarrow had kept clean sheets in their last 3 matches at Quayside when it closed in 2009, their longest such run on record.",
+  )
+  expect chosen_tags(tab) == ["1 hedge", "Outright record"]
+  expect tab.texts(css(".chosen .hedge")) == ["at Quayside"]
+  tab.visit("/?team=inchbarrow&venue=quayside&to=2008")
+  lines = tab.texts(css(".fact .sentence"))
+  expect lines.any(line => line.contains("their last 3 matches at Quayside, their"))
+  expect not lines.any(line => line.contains("closed"))
+}
