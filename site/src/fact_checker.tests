@@ -5,6 +5,7 @@ import ./league { Club, Game, Ground }
 pub fn check_sentence(text: Str, all: [Game]) {
   games = games_described(text, all)
   check_season_names(text)
+  expect text.contains("closed") == (text.contains(" their last ") and closure(text) is not none)
   if text.contains(" their last ") {
     check_streak(text, games)
   } else if text.contains(" the first time ") {
@@ -83,6 +84,17 @@ fn may_reach_back(text: Str) -> Bool {
   if text.contains(" at Beacon Park") { return from > 2009 }
   if text.contains(" at Lantern Field") { return from > 2001 }
   true
+}
+
+// How a streak has to name a ground that had closed before the last season that it counts.
+fn closure(text: Str) -> Text? {
+  for (ground, year) in [("Quayside", 2009), ("Kiln Street", 2001)] {
+    if text.contains(" at {ground}") and span_of(text).1 >= year {
+      return " at {ground} when it closed in {year}"
+    }
+  }
+
+  none
 }
 
 // Whether a game fits the first of these phrases that's in the text.
@@ -168,7 +180,8 @@ fn check_streak(text: Str, games: [Game]) {
   count = number_after(text, " their last ")
   expect lengths.last() == count
   expect text.contains("at least") == (count == games.size and may_reach_back(text))
-  expect text.contains(if is_over(text) { " had " } else { " have " })
+  expect text.contains(if is_over(text) or closure(text) is not none { " had " } else { " have " })
+  if closure(text) is some(words) { expect text.contains(words) }
   check_comparison(text, games, lengths, games.size - 1)
 }
 
