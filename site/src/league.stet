@@ -48,6 +48,11 @@ pub fn Club.ground_in(self, season: Season) -> Ground {
     else panic("every club has a ground from the first season on")
 }
 
+// A ground closes in the summer before its club's first season at the next one.
+pub fn Ground.closed(self) -> Int? {
+  Ground.all.first_where(next => next.club == @club and next.opened > @opened)?.opened
+}
+
 pub table Outcome | letter: Str {
   win             | "W"
   draw            | "D"

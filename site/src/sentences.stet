@@ -50,6 +50,9 @@ pub fn sentence(fact: Fact) -> List<Part> {
       opening.extend([:condition(condition), :words(", ")])
     } else {
       middle.extend([:words(" "), :condition(condition)])
+      if condition is :at(_) and closing_year(fact) is some(year) {
+        middle.push(:words(" when it closed in {year}"))
+      }
     }
   }
 
@@ -68,7 +71,7 @@ type Halves = (List<Part>, List<Part>)
 
 // Corvale have won their last 5 matches at home, their longest such run since 4 March 2006.
 fn streak(fact: Fact, feat: Feat) -> Halves {
-  have = if is_current(fact) { "have" } else { "had" }
+  have = if is_current(fact) and closing_year(fact) is none { "have" } else { "had" }
   start = words(" {have} {wording.streak_verb(feat)} ")
     + at_least(fact)
     + words("their last ")
@@ -136,6 +139,13 @@ fn joint(fact: Fact) -> List<Part> {
 }
 
 fn is_current(fact: Fact) -> Bool { fact.scope.seasons.to == current_season }
+
+// When a streak's ground closed, if the selected seasons go past its last.
+fn closing_year(fact: Fact) -> Int? {
+  (:streak(_), :at(ground)) = (fact.finding.topic, fact.scope.venue) else return none
+  year = try ground.closed()
+  if fact.scope.seasons.to >= year { year } else { none }
+}
 
 // An opponent that's a condition gets named later in the sentence.
 fn match_words(fact: Fact) -> Text {
