@@ -60,7 +60,11 @@ pub proof fn an_exact_run_has_a_known_start(fact: Fact, feat: Feat) {
   require fact.finding.topic.contest() == :run(feat) and not sentence(fact).has(:at_least)
 
   spec from = fact.finding.mark.from
-  claim if from == 0 { has_no_earlier_match(fact.scope) } else { not feat.holds(fact.games[from - 1]) }
+  claim if from == 0 {
+    has_no_earlier_match(fact.scope)
+  } else {
+    not feat.holds(fact.games[from - 1])
+  }
 }
 
 // A run is never labeled as a best, even a joint one, if any stretch of games was longer.

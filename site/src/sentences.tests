@@ -160,7 +160,8 @@ test "and at the grounds that opened or closed, with spans on either side of the
 }
 
 test "the closing follows the ground's name, even when an opponent comes next" {
-  games = with_form("LWWW").map(game => Game { ..game, ground: :kiln_street, opponent: :glasshaven })
+  games =
+    with_form("LWWW").map(game => Game { ..game, ground: :kiln_street, opponent: :glasshaven })
   scope = Scope { team: :corvale, opponent: :glasshaven, venue: :at(:kiln_street) }
   expect said(:streak(:won), games, scope: scope)
     == "Corvale had won their last 3 matches at Kiln Street when it closed in 2001 against Glasshaven, "
