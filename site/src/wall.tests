@@ -1,7 +1,9 @@
 import test_tabs { BrowserTab, css, open_tab }
+import ./evidence { Role }
 import ./fact_checker { games_described }
 import ./history { all_games }
 import ./league
+import ./reading { choose_line }
 
 with test_tabs
 
@@ -81,4 +83,26 @@ test "a condition that the search added darkens the wall too, and a cell tells o
     == all_games().count(game => game.team == :lythmoor and game.is_home)
   expect tab.attribute(css(".wall .lit-ending"), "data-tip")
     == "2 Jan 2027: 0–1 defeat to Glasshaven at Tannery Row"
+}
+
+// For test/colors.py, this saves a picture with a line chosen, and says where each cell and swatch
+// is.
+pub fn photograph(address: Str, line: Str, name: Str) -> Text {
+  tab = open_tab(address)
+  tab.resize(1280, 1000)
+  tab.set_reduced_motion(true)
+  choose_line(tab, line)
+  tab.screenshot(name)
+  var boxes = ""
+  for role in Role.all.map(it => "{it.name}") + ["none"] {
+    for (place, parent) in [("wall", ".wall"), ("tab", "[role=tab]")] {
+      target = css("{parent} .lit-{role}")
+      if tab.count(target) == 0 { continue }
+      for box in tab.bounding_boxes(target) {
+        boxes.add("<{place} {role} {box.x} {box.y} {box.width} {box.height}>")
+      }
+    }
+  }
+
+  boxes
 }
