@@ -62,3 +62,49 @@ test "a streak at a closed ground is in the past, and says when the ground close
   expect lines.any(line => line.contains("their last 3 matches at Quayside, their"))
   expect not lines.any(line => line.contains("closed"))
 }
+
+test "a streak is only the longest known if the data opens with a run that may have been longer" {
+  tab = open_tab("/?team=mirefield&opponent=brackwater")
+  doubt = "though the data opens with a run of at least 6"
+  choose_line(
+    tab,
+    "Mirefield have gone unbeaten in their last 7 matches against Brackwater, their longest such run on record, {doubt}.",
+  )
+  expect chosen_tags(tab) == ["2 hedges", "Longest known"]
+  expect tab.texts(css(".chosen .hedge")) == ["against Brackwater", doubt]
+  tab.click("The opening run at least 6 matches")
+  dates = dates_listed(tab)
+  expect dates.size == 6 and dates[0] == "28 Nov 1987" and dates[5] == "17 Feb 1990"
+  expect tab.count(css(".wall .lit-opening")) == 6
+  for date in dates {
+    expect tab.count(css(".wall .lit-opening[data-tip^='{date}:']")) == 1
+  }
+}
+
+test "and so is an old record" {
+  tab = open_tab("/?team=harrowby")
+  tab.click("Records")
+  choose_line(
+    tab,
+    "Harrowby’s longest run of matches unbeaten on record is 19, from 31 January 2015 to 26 December 2015, though the data opens with a run of at least 17.",
+  )
+  expect chosen_tags(tab) == ["1 hedge", "Longest known"]
+}
+
+test "an opening run of two casts no doubt on a record, and nor does any on a joint one" {
+  tab = open_tab("/?team=aldermouth")
+  choose_line(
+    tab,
+    "Aldermouth’s longest run of matches unbeaten on record is 18, from 7 December 2024 to 25 October 2025.",
+  )
+  expect chosen_tags(tab) == ["No hedging", "Outright record"]
+  expect group_names(tab) == ["The run 18 matches", "Just before 1 match"]
+  tab.visit("/?team=glasshaven&opponent=brackwater")
+  choose_line(
+    tab,
+    "Glasshaven have gone unbeaten in their last 12 matches against Brackwater, their joint-longest such run on record.",
+  )
+  expect chosen_tags(tab) == ["2 hedges", "Equals record"]
+  expect group_names(tab)
+    == ["The run 12 matches", "Just before 1 match", "Last to equal it 12 matches"]
+}
