@@ -2,8 +2,10 @@
 // It shares no code with the search or the wording, so keep it that way.
 import ./league { Club, Game, Ground }
 
-pub fn check_sentence(text: Str, all: [Game]) {
+pub fn check_sentence(sentence: Str, all: [Game]) {
+  (text, doubt) = sentence.cut_text(", though ")
   games = games_described(text, all)
+  expect (doubt else "") == doubt_owed(text, games)
   check_season_names(text)
   expect text.contains("closed") == (text.contains(" their last ") and closure(text) is not none)
   if text.contains(" their last ") {
@@ -125,6 +127,16 @@ fn finished_runs(phrase: Str, games: [Game]) -> List<Int> {
   }
 
   lengths
+}
+
+// What has to follow "though", if the text calls a run the sole longest on record, and another of
+// three or more may have begun before the data.
+fn doubt_owed(text: Str, games: [Game]) -> Text {
+  is_sole_longest = text.contains(" longest such run") or text.contains(" longest run of ")
+  if not (is_sole_longest and text.contains(" on record") and may_reach_back(text)) { return "" }
+  opening = games.find_where(game => not fits(text, game)) else games.size
+  if opening < 3 or text.contains("at least") { return "" }
+  "the data opens with a run of at least {opening}."
 }
 
 // Checks "[joint-]biggest since …" or "… on record", said of `sizes[at]`.

@@ -39,6 +39,13 @@ pub proof fn a_record_run_stands_alone(
   }
 }
 
+// Nor is it if another run, of three or more, may reach back before the data.
+pub proof fn an_outright_record_has_no_unseen_rival(fact: Fact, feat: Feat) {
+  require fact.finding.topic.contest() == :run(feat) and fact.finding.mark.from > 0
+  require all_have(feat, fact.games, 0, 3) and not has_no_earlier_match(fact.scope)
+  claim fact.honor() != :outright_record
+}
+
 // A game is never called an outright record if any other game was as big.
 pub proof fn a_record_game_stands_alone(
   finding: Finding,
