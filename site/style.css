@@ -18,6 +18,7 @@
   --proof: #ffc83d;
   --better: #c792ff;
   --equal: #5cc8ff;
+  --opening: #ff74b8;
   --before: #ffffff;
   scrollbar-color: var(--line) transparent;
 }
@@ -71,7 +72,8 @@ html, body { background: var(--night); color: var(--text); }
 .lit-before { --light: var(--before); }
 .lit-equal { --light: var(--equal); }
 .lit-better { --light: var(--better); }
-.booth :is(.lit-proof, .lit-ending, .lit-before, .lit-equal, .lit-better) {
+.lit-opening { --light: var(--opening); }
+.booth :is(.lit-proof, .lit-ending, .lit-before, .lit-equal, .lit-better, .lit-opening) {
   background: var(--light);
   box-shadow: 0 0 7px color-mix(in srgb, var(--light) 70%, transparent);
 }

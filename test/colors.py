@@ -19,8 +19,9 @@ COLORS = {
     "before": "white",
     "equal": "blue",
     "better": "violet",
+    "opening": "pink",
 }
-HUES = {"gold": (35, 55), "blue": (185, 220), "violet": (255, 285)}
+HUES = {"gold": (35, 55), "blue": (185, 220), "violet": (255, 285), "pink": (315, 345)}
 MATCHES_ON_A_WALL = 873
 
 # An address, a line to choose there, and how many matches each of its groups has.
@@ -36,6 +37,12 @@ SCENES = [
         "Glasshaven’s 4–1 win over Brackwater on 19 December 2026 was the first time they had "
         "conceded at Saltings since 5 December 2020, ending a run of 5 such clean sheets.",
         {"proof": 5, "ending": 1, "before": 1},
+    ),
+    (
+        "/?team=mirefield&opponent=brackwater",
+        "Mirefield have gone unbeaten in their last 7 matches against Brackwater, their longest such "
+        "run on record, though the data opens with a run of at least 6.",
+        {"proof": 7, "before": 1, "opening": 6},
     ),
 ]
 

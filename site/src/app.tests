@@ -31,13 +31,20 @@ test "each tab lists its own kind of fact" {
 }
 
 test "a fact's tags agree with its sentence" {
-  tab = open_tab("/?team=elmsworth")
+  tab = open_tab(each("/?team=elmsworth", "/?team=harrowby"))
   for i, text in tab.texts(css(".fact .sentence")) {
     hedges = Int(tab.count(css("#fact-{i + 1} .hedge")))
     expect tab.texts(css("#fact-{i + 1} .hedges"))
       == [if hedges == 0 { "No hedging" } else { hedges.with_noun("hedge", "hedges") }]
     is_record = text.contains(" on record") and not text.contains("first time")
-    label = if text.contains("joint-") { "Equals record" } else { "Outright record" }
+    label = if text.contains("joint-") {
+      "Equals record"
+    } else if text.contains(", though ") {
+      "Longest known"
+    } else {
+      "Outright record"
+    }
+
     expect tab.texts(css("#fact-{i + 1} .record")) == (if is_record { [label] } else { [] })
   }
 }

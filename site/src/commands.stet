@@ -51,8 +51,9 @@ pub view Help() {
         "streaks, records and firsts. Choose a sentence to light up the matches that prove it."
       </p>
       <p>
-        "A hedge is anything underlined: a condition, an “at least” or a “joint”. Leave one out on air "
-        "and the line may be false. Rare feats rank high, and each hedge pulls a line down."
+        "A hedge is anything underlined: a condition, an “at least”, a “joint” or a “though”. Leave "
+        "one out on air and the line may be false. Rare feats rank high, and each hedge pulls a line "
+        "down."
       </p>
       <p>
         "The Merrow Isle League is made up. “On record” means since its books begin, in 1987/88."

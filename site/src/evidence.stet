@@ -1,6 +1,5 @@
 // The games that back a fact up, in groups. The wall lights them and the table lists them.
 import ./facts { Fact }
-import ./findings { Finding }
 import ./league { Game }
 import ./marks { Mark }
 import ./scope { has_no_earlier_match }
@@ -11,11 +10,13 @@ pub type Role =
   | before  // The game before a run, which shows that it's no longer than it's said to be.
   | better
   | equal
+  | opening  // The run that the data opens with, which may have been longer.
 
 pub data Exhibit { key role: Role, games: List<Game>, is_open_ended: Bool = false }
 
 // Where a group's games are among the fact's, as `from..to`, if the fact has that group.
-pub spec fn place_of(role: Role, finding: Finding) -> (Int, Int)? {
+pub spec fn place_of(role: Role, fact: Fact) -> (Int, Int)? {
+  finding = fact.finding
   (mark, is_run) = (finding.mark, finding.topic.contest() is :run(_))
   match role {
     :proof => (mark.from, mark.to)
@@ -23,6 +24,7 @@ pub spec fn place_of(role: Role, finding: Finding) -> (Int, Int)? {
     :before => if is_run and mark.from > 0 { (mark.from - 1, mark.from) } else { none }
     :better => if finding.better is some(better) { (better.from, better.to) } else { none }
     :equal => if finding.equal is some(equal) { (equal.from, equal.to) } else { none }
+    :opening => if fact.opening_run() is some(run) { (run.from, run.to) } else { none }
   }
 }
 
@@ -37,21 +39,20 @@ pub fn exhibits(fact: Fact) -> List<Exhibit> {
 
   // Each group that the fact has is there once, with exactly its games.
   claim every role: Role {
-    result.count(exhibit => exhibit.role == role) == Int(place_of(role, fact.finding) is not none)
+    result.count(exhibit => exhibit.role == role) == Int(place_of(role, fact) is not none)
   }
 
   claim every exhibit in result {
-    place_of(exhibit.role, fact.finding) is some((from, to))
-      and exhibit.games[..] == fact.games[from..to]
+    place_of(exhibit.role, fact) is some((from, to)) and exhibit.games[..] == fact.games[from..to]
   }
 
   // Any run that's listed is "at least" that long if it begins at the first game, unless no match
   // can have come before that.
   claim every exhibit in result {
     exhibit.is_open_ended
-      == (exhibit.role is :proof | :better | :equal
+      == (exhibit.role is :proof | :better | :equal | :opening
         and fact.finding.topic.contest() is :run(_)
-        and place_of(exhibit.role, fact.finding) is some((0, _))
+        and place_of(exhibit.role, fact) is some((0, _))
         and not has_no_earlier_match(fact.scope))
   }
 
@@ -63,6 +64,7 @@ pub fn exhibits(fact: Fact) -> List<Exhibit> {
   if fact.game_before() is some(game) { found.push(Exhibit { role: :before, games: [game] }) }
   if fact.finding.equal is some(equal) { found.push(of_mark(fact, :equal, equal)) }
   if fact.finding.better is some(better) { found.push(of_mark(fact, :better, better)) }
+  if fact.opening_run() is some(run) { found.push(of_mark(fact, :opening, run)) }
   found
 }
 
@@ -79,6 +81,7 @@ pub fn title(fact: Fact, role: Role) -> Str {
     :before => if is_first { "The last time" } else { "Just before" }
     :equal => if is_first { "Last equal gap" } else { "Last to equal it" }
     :better => if is_first { "Last longer gap" } else { "Last to better it" }
+    :opening => "The opening run"
   }
 }
 

@@ -62,3 +62,11 @@ test "each match is lit in its own group's role, and the rest aren't lit" {
   expect List.filled_by(10, id => "{roles.get(id)?.name else "-"}").join(" ")
     == "better better better - equal equal before proof proof ending"
 }
+
+test "a record that's in doubt comes with the opening run" {
+  expect shown(:streak(:won), "WWWLWWWW") == [
+    "The run, 4 matches: 4 5 6 7",
+    "Just before, 1 match: 3",
+    "The opening run, at least 3 matches: 0 1 2",
+  ]
+}

@@ -57,7 +57,9 @@ pub view Sentence(fact: Fact) {
       match part {
         :words(words) => "{words}"
         :team(_) | :count(_) => <b>{part.text()}</b>
-        :condition(_) | :at_least | :joint => <span class="hedge">{part.text()}</span>
+        :condition(_) | :at_least | :joint | :opening_run(_) => <span class="hedge">
+          {part.text()}
+        </span>
       }
     }
   </span>

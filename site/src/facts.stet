@@ -1,12 +1,15 @@
 // A fact is a finding together with the games that it's true of.
 import ./findings { Finding, Topic, find, is_true_of }
 import ./league { Game }
-import ./marks { Mark }
+import ./marks { Mark, is_mark }
 import ./rarity { Odds }
-import ./scope { Scope, Seasons }
+import ./scope { Scope, Seasons, has_no_earlier_match }
 
 // Rarity is counted in tenths of a bit, so a hedge costs as much as being 32 times as common.
 const hedge_cost = 50
+
+// Any run that opens the data may have been the longest, but a short one isn't worth a hedge.
+const shortest_opening_run = 3
 
 // Only this file can make a Fact, so the page can't be handed one that's false.
 pub type Fact {
@@ -85,9 +88,44 @@ pub fn Fact.is_shared(self) -> Bool {
   @finding.equal is not none and @finding.topic is not :first(_)
 }
 
-// Each condition is a hedge, and so are "at least" and "joint".
+// It calls a run the sole longest on record, and the games open with another that's "at least" 3 or
+// more long.
+pub spec fn Fact.is_in_doubt(self) -> Bool {
+  @finding.topic.contest() is :run(feat)
+    and @finding.topic is not :first(_)
+    and @finding.better is none
+    and @finding.equal is none
+    and @scope.seasons.from == 1987
+    and @scope.seasons.to > 1987
+    and not has_no_earlier_match(@scope)
+    and @finding.mark.from >= 3
+    and every i in 0..3 { feat.holds(@games[i]) }
+}
+
+// The run that the games open with, if it puts this fact's record in doubt.
+pub fn Fact.opening_run(self) -> Mark? {
+  claim (result is not none) == @is_in_doubt()
+  claim if result is some(run) {
+    is_mark(@finding.topic.contest(), @games, run) and run.from == 0 and run.to < @finding.mark.from
+  }
+
+  :streak(feat) | :longest(feat) = @finding.topic else return none
+  if @finding.standing() != :record or not @scope.seasons.are_the_record() { return none }
+  size = try @games.find_where(game => not feat.holds(game))
+  run = Mark { from: 0, to: size, size }
+  if run != @finding.mark and size >= shortest_opening_run and @is_open_ended(run) {
+    run
+  } else {
+    none
+  }
+}
+
+// Each condition is a hedge, and so are "at least", "joint" and an opening run.
 pub fn Fact.hedges(self) -> Int {
-  @scope.conditions().size + Int(@is_open_ended(@finding.mark)) + Int(@is_shared())
+  @scope.conditions().size
+    + Int(@is_open_ended(@finding.mark))
+    + Int(@is_shared())
+    + Int(@opening_run() is not none)
 }
 
 pub fn Fact.score(self) -> Int { @rarity - hedge_cost * @hedges() }
@@ -97,6 +135,7 @@ pub fn Fact.stars(self) -> Int { (1 + @rarity / 30).clamp(1, 5) }
 
 pub table Honor      | title: Str {
   outright_record    | "Outright record"
+  longest_known      | "Longest known"
   equals_record      | "Equals record"
   best_in_span       | "Unmatched in this span"
   joint_best_in_span | "Joint top in this span"
@@ -105,13 +144,22 @@ pub table Honor      | title: Str {
 // The best of a few seasons isn't the club's record, and a run that covers every game has had no
 // record to beat.
 pub fn Fact.honor(self) -> Honor? {
-  claim if result is some(:outright_record | :best_in_span) { @finding.standing() == :record }
+  claim if result is some(:outright_record | :longest_known | :best_in_span) {
+    @finding.standing() == :record
+  }
+
   claim if result is some(:equals_record | :joint_best_in_span) {
     @finding.standing() == :equals_record
   }
 
-  claim if result is some(:outright_record | :equals_record) { @scope.seasons == (Seasons {}) }
+  claim if result is some(:outright_record | :longest_known | :equals_record) {
+    @scope.seasons == (Seasons {})
+  }
+
   claim if result is some(:best_in_span | :joint_best_in_span) { @scope.seasons != (Seasons {}) }
+  claim if result is some(:outright_record | :longest_known) {
+    (result == :longest_known) == @is_in_doubt()
+  }
 
   // Whatever has never been bettered gets a label, if it's a comparison with some other game.
   claim (result is not none)
@@ -122,6 +170,7 @@ pub fn Fact.honor(self) -> Honor? {
   if @finding.topic is :first(_) or @counted().size == @games.size { return none }
   is_all_time = @scope.seasons == (Seasons {})
   match @finding.standing() {
+    :record if is_all_time and @opening_run() is not none => :longest_known
     :record => if is_all_time { :outright_record } else { :best_in_span }
     :equals_record => if is_all_time { :equals_record } else { :joint_best_in_span }
     else => none

@@ -25,3 +25,12 @@ test "nor has a first, or a run with no other game to set it against" {
   expect labels(:first(:winless), "WLLLW") == ("", "")
   expect labels(:streak(:won), "WWW") == ("", "")
 }
+
+test "an opening run of three leaves a record as the longest known, and a span's label as it is" {
+  expect labels(:streak(:won), "WWWLWWWW") == ("Longest known", "Unmatched in this span")
+  expect label(:longest(:won), "WWWLWWWWL", Seasons {}) == "Longest known"
+  expect label(:streak(:won), "WWWLWWWW", Seasons { to: 2003 }) == "Unmatched in this span"
+  expect label(:streak(:won), "WWLWWWW", Seasons {}) == "Outright record"
+  expect label(:streak(:won), "WWWLWWW", Seasons {}) == "Equals record"
+  expect label(:longest(:won), "WWWWLWWW", Seasons {}) == "Outright record"
+}

@@ -108,7 +108,7 @@ pub proof fn a_match_is_lit_as_what_it_is(fact: Fact, at: Size, role: Role) {
   }
 
   claim (roles_by_match(exhibits(fact)).get(fact.games[at].match_id) == role)
-    == (place_of(role, fact.finding) is some((from, to)) and from <= at < to)
+    == (place_of(role, fact) is some((from, to)) and from <= at < to)
 }
 
 // Going by the sentences alone, one only goes above a plainer one if it's rarer.

@@ -6,7 +6,14 @@ import ./league { Club, current_season, long_date }
 import ./scope { Condition, has_no_earlier_match }
 import ./wording
 
-pub type Part = words(Text) | team(Club) | count(Int) | condition(Condition) | at_least | joint
+pub type Part =
+  | words(Text)
+  | team(Club)
+  | count(Int)
+  | condition(Condition)
+  | at_least
+  | joint
+  | opening_run(Int)
 
 pub fn Part.text(self) -> Text {
   match self {
@@ -16,11 +23,14 @@ pub fn Part.text(self) -> Text {
     :condition(condition) => wording.condition_words(condition)
     :at_least => "at least "
     :joint => "joint-"
+    :opening_run(count) => "though the data opens with a run of at least {count}"
   }
 }
 
 // What a listener hears as a hedge. The ranking has its own count, which has to agree with this.
-pub spec fn Part.is_hedge(self) -> Bool { self is :condition(_) | :at_least | :joint }
+pub spec fn Part.is_hedge(self) -> Bool {
+  self is :condition(_) | :at_least | :joint | :opening_run(_)
+}
 
 pub fn say(fact: Fact) -> Text { sentence(fact).map(part => part.text()).join("") }
 
@@ -41,9 +51,29 @@ pub fn sentence(fact: Fact) -> List<Part> {
       and not has_no_earlier_match(fact.scope))
   claim result.has(:joint)
     == (fact.finding.equal is not none and fact.finding.topic is not :first(_))
+  claim every count: Int {
+    result.has(:opening_run(count)) == (fact.opening_run()?.size == count)
+  }
+
   claim result.count(part => part.is_hedge()) == fact.hedges()
 
-  // A span of seasons opens the sentence, and the other conditions go in the middle.
+  (opening, middle) = stated_conditions(fact)
+  (start, end) = halves(fact)
+  opening + [Part.team(fact.scope.team)] + start + middle + end + doubt(fact) + words(".")
+}
+
+// A span of seasons opens the sentence, and the other conditions go in the middle.
+fn stated_conditions(fact: Fact) -> (List<Part>, List<Part>) {
+  claim every part: Part {
+    if part is not :words(_) {
+      (result.0.has(part) or result.1.has(part))
+        == (part is :condition(stated) and fact.scope.conditions().has(stated))
+    }
+  }
+
+  claim result.0.count(part => part.is_hedge()) + result.1.count(part => part.is_hedge())
+    == fact.scope.conditions().size
+
   var opening = List<Part>(), middle = List<Part>()
   for condition in fact.scope.conditions() {
     if condition is :during(_) {
@@ -56,18 +86,33 @@ pub fn sentence(fact: Fact) -> List<Part> {
     }
   }
 
-  (start, end) = match fact.finding.topic {
+  (opening, middle)
+}
+
+// What goes before a sentence's conditions, and what goes after them.
+type Halves = (List<Part>, List<Part>)
+
+fn halves(fact: Fact) -> Halves {
+  // Besides plain words, they have just a run's count, and any "at least" or "joint".
+  claim every part: Part {
+    if part is not :words(_) {
+      (result.0.has(part) or result.1.has(part))
+        == ((fact.finding.topic.contest() is :run(_) and count(fact).has(part))
+          or at_least(fact).has(part)
+          or joint(fact).has(part))
+    }
+  }
+
+  claim result.0.count(part => part.is_hedge()) + result.1.count(part => part.is_hedge())
+    == at_least(fact).size + joint(fact).size
+
+  match fact.finding.topic {
     :streak(feat) => streak(fact, feat)
     :first(feat) => first(fact, feat)
     :longest(feat) => longest(fact, feat)
     :latest(measure) | :biggest(measure) => single(fact, measure)
   }
-
-  opening + [Part.team(fact.scope.team)] + start + middle + end
 }
-
-// What goes before a sentence's conditions, and what goes after them.
-type Halves = (List<Part>, List<Part>)
 
 // Corvale have won their last 5 matches at home, their longest such run since 4 March 2006.
 fn streak(fact: Fact, feat: Feat) -> Halves {
@@ -77,7 +122,7 @@ fn streak(fact: Fact, feat: Feat) -> Halves {
     + words("their last ")
     + count(fact)
     + words(" matches")
-  (start, words(", their ") + joint(fact) + words("longest such run {reach(fact)}."))
+  (start, words(", their ") + joint(fact) + words("longest such run {reach(fact)}"))
 }
 
 // Corvale's 2–1 win over Fennick on 2 January 2027 was the first time they had won at home since
@@ -94,7 +139,7 @@ fn first(fact: Fact, feat: Feat) -> Halves {
   end = words("{since}, ending a run of ")
     + at_least(fact)
     + count(fact)
-    + words("{such} {wording.run_noun(feat)}.")
+    + words("{such} {wording.run_noun(feat)}")
   (start, end)
 }
 
@@ -105,7 +150,7 @@ fn longest(fact: Fact, feat: Feat) -> Halves {
   end = words(" {all_time(fact)} {if is_current(fact) { "is" } else { "was" }} ")
     + at_least(fact)
     + count(fact)
-    + words(", from {from} to {to}.")
+    + words(", from {from} to {to}")
   (start, end)
 }
 
@@ -123,7 +168,7 @@ fn single(fact: Fact, measure: Measure) -> Halves {
   )
     + joint(fact)
     + words(wording.superlative(measure))
-  (start, words(" {reach(fact)}."))
+  (start, words(" {reach(fact)}"))
 }
 
 fn words(text: Str) -> List<Part> { [:words(text)] }
@@ -136,6 +181,10 @@ fn at_least(fact: Fact) -> List<Part> {
 
 fn joint(fact: Fact) -> List<Part> {
   if fact.is_shared() { [:joint] } else { [] }
+}
+
+fn doubt(fact: Fact) -> List<Part> {
+  if fact.opening_run() is some(run) { [:words(", "), :opening_run(run.size)] } else { [] }
 }
 
 fn is_current(fact: Fact) -> Bool { fact.scope.seasons.to == current_season }

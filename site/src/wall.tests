@@ -47,10 +47,10 @@ test "a streak lights the last run that bettered it, which ends on the date in t
 
 test "the last to equal a run is lit apart from the last to better it" {
   tab = open_tab("/?team=harrowby")
-  tab.click(css("#fact-17"))
-  text = tab.texts(css("blockquote"))[0]
-  expect text
-    == "Harrowby have won their last 3 matches, their joint-longest such run since 3 November 2012."
+  text =
+    "Harrowby have won their last 3 matches, their joint-longest such run since 3 November 2012."
+  choose_line(tab, text)
+  expect tab.texts(css("blockquote")) == [text]
   games = games_described(text, all_games())
   end = 1 + (games.find_where(game => "{game.date}" == "2012-11-03") else panic("they played then"))
   equal = List
