@@ -193,7 +193,7 @@ fn check_streak(text: Str, games: [Game]) {
   expect lengths.last() == count
   expect text.contains("at least") == (count == games.size and may_reach_back(text))
   expect text.contains(if is_over(text) or closure(text) is not none { " had " } else { " have " })
-  if closure(text) is some(words) { expect text.contains(words) }
+  if closure(text) is some(words) { expect text.contains("{words}, their ") }
   check_comparison(text, games, lengths, games.size - 1)
 }
 

@@ -63,6 +63,13 @@ test "a streak at a closed ground is in the past, and says when the ground close
   expect not lines.any(line => line.contains("closed"))
 }
 
+test "a line that says when its ground closed names the opponent first" {
+  tab = open_tab("/?team=glasshaven&opponent=fennick&venue=kiln_street")
+  expect tab.texts(css(".fact .sentence")).has(
+    "Glasshaven had won their last 9 matches against Fennick at Kiln Street when it closed in 2001, their longest such run on record."
+  )
+}
+
 test "a streak is only the longest known if the data opens with a run that may have been longer" {
   tab = open_tab("/?team=mirefield&opponent=brackwater")
   doubt = "though the data opens with a run of at least 6"

@@ -74,8 +74,12 @@ fn stated_conditions(fact: Fact) -> (List<Part>, List<Part>) {
   claim result.0.count(part => part.is_hedge()) + result.1.count(part => part.is_hedge())
     == fact.scope.conditions().size
 
+  // "When it closed in 2001 against Fennick" would mislead, so there the opponent comes first.
+  var conditions = fact.scope.conditions()
+  if closing_year(fact) is not none { conditions.reverse() }
+
   var opening = List<Part>(), middle = List<Part>()
-  for condition in fact.scope.conditions() {
+  for condition in conditions {
     if condition is :during(_) {
       opening.extend([:condition(condition), :words(", ")])
     } else {

@@ -159,11 +159,14 @@ test "and at the grounds that opened or closed, with spans on either side of the
   }
 }
 
-test "the closing follows the ground's name, even when an opponent comes next" {
+test "an opponent comes before the ground only in a line that says when it closed" {
   games =
     with_form("LWWW").map(game => Game { ..game, ground: :kiln_street, opponent: :glasshaven })
   scope = Scope { team: :corvale, opponent: :glasshaven, venue: :at(:kiln_street) }
   expect said(:streak(:won), games, scope: scope)
-    == "Corvale had won their last 3 matches at Kiln Street when it closed in 2001 against Glasshaven, "
+    == "Corvale had won their last 3 matches against Glasshaven at Kiln Street when it closed in 2001, "
+      + "their longest such run on record."
+  expect said(:streak(:won), games, scope: Scope { ..scope, seasons: Seasons { to: 2000 } })
+    == "As of the end of 2000/01, Corvale had won their last 3 matches at Kiln Street against Glasshaven, "
       + "their longest such run on record."
 }
