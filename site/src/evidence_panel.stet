@@ -49,7 +49,7 @@ view Exhibits(fact: Fact) {
   </tabs.Panel>
 }
 
-data Line { number: Int, date: Date, opponent: Text, ground: Text, result: Text, crowd: Int }
+data Line { number: Int, date: Date, opponent: Text, ground: Text, result: Text, crowd: Int? }
 Line is fields.Fields
 
 fn line_for(number: Int, game: Game) -> Line {
@@ -59,7 +59,7 @@ fn line_for(number: Int, game: Game) -> Line {
     opponent: game.opponent.title,
     ground: "{game.ground.title} ({if game.is_home { "H" } else { "A" }})",
     result: "{game.outcome().letter} {scoreline(game)}",
-    crowd: game.crowd,
+    crowd: game.crowd.map(crowd => Int(crowd)),
   }
 }
 
@@ -86,7 +86,7 @@ view GameTable(games: [Game]) {
         >
           {line.result}
         </b>
-        "crowd" => "{line.crowd.with_commas()}"
+        "crowd" => if line.crowd is some(crowd) { "{crowd.with_commas()}" }
         else => "{@table.cell_text(line, field)}"
       }
     }

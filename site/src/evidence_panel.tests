@@ -18,7 +18,7 @@ test "the table lists exactly the games that the sentence counts, newest first" 
       "L {game.scored}–{game.conceded}",
       "Glasshaven",
       "{game.ground.title} ({if game.ground == :saltings { "H" } else { "A" }})",
-      Int(game.crowd).with_commas(),
+      Int(game.crowd else panic("a past crowd is known")).with_commas(),
     ]
   }
 

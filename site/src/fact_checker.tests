@@ -229,7 +229,10 @@ fn check_longest(text: Str, games: [Game]) {
 
 fn check_single(text: Str, games: [Game]) {
   at = named_game(text, games)
-  if text.contains("watched by") { expect number_after(text, "watched by ") == games[at].crowd }
+  if text.contains("watched by") {
+    expect number_after(text, "watched by ") == size_meant(text, games[at])
+  }
+
   expect size_meant(text, games[at]) > 0
   still_stands = at < games.size - 1 and not is_over(text)
   expect text.contains(if still_stands { " is still their " } else { " was their " })
@@ -243,5 +246,5 @@ fn size_meant(text: Str, game: Game) -> Int {
   if text.contains("highest-scoring match") { return us + them }
   if text.contains("highest score") { return us }
   expect text.contains("best-attended")
-  game.crowd
+  game.crowd else panic("nobody knows that crowd: {text}")
 }

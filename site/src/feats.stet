@@ -78,7 +78,8 @@ table Feat.reversed(self) -> Feat? {
 
 pub type Measure = winning_margin | losing_margin | goals_scored | total_goals | crowd
 
-// A game whose size is 0 doesn't count at all, so a draw is nobody's "biggest win".
+// A game whose size is 0 doesn't count at all, so a draw is nobody's "biggest win", and an unknown
+// crowd sets no record.
 pub fn Measure.size_of(self, game: Game) -> Int {
   claim result >= 0
 
@@ -87,7 +88,7 @@ pub fn Measure.size_of(self, game: Game) -> Int {
     :losing_margin => max(Int(game.conceded) - game.scored, 0)
     :goals_scored => game.scored
     :total_goals => Int(game.scored) + game.conceded
-    :crowd => game.crowd
+    :crowd => game.crowd else 0
   }
 }
 
@@ -110,7 +111,7 @@ pub proof fn agree_with_the_score(game: Game) {
   claim Measure.total_goals.size_of(game) == game.scored + theirs.scored
   claim Measure.winning_margin.size_of(game) - Measure.losing_margin.size_of(game)
     == game.scored - theirs.scored
-  claim Measure.crowd.size_of(game) == game.crowd
+  claim Measure.crowd.size_of(game) == (game.crowd else 0)
 
   claim Feat.scored.holds(game) == (game.scored >= 1)
   claim Feat.scored_under_three.holds(game) == (game.scored is 0 | 1 | 2)

@@ -4,7 +4,7 @@ import time { Date }
 import ./league { Club, Game, Season, current_season, first_season, rounds_in_a_season }
 
 const seed = 11
-const rounds_played_this_season = 15
+pub const rounds_played_this_season = 15
 
 pub data Fixture { home: Club, away: Club }
 
@@ -88,7 +88,7 @@ fn goals(edit rng: Rng, expected: F64) -> u8 {
 }
 
 // Rounds are on Saturdays from late August, with a week off after every third.
-fn match_day(season: Season, round: Int) -> Date {
+pub fn match_day(season: Season, round: Int) -> Date {
   late_august = Date.of(season, 8, 26) else panic("every August has a 26th")
   weeks = round + round / 3
   late_august.monday().plus_days(5 + 7 * weeks) else panic("a season ends within a year")

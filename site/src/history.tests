@@ -20,7 +20,8 @@ test "both sides agree about each match, which is played at the home club's grou
     (home, away) = (pair[0], pair[1])
     expect home.match_id == id and away.match_id == id and home.is_home and not away.is_home
     expect (home.scored, home.conceded, home.team) == (away.conceded, away.scored, away.opponent)
-    expect home.ground.club == home.team and home.crowd <= home.ground.capacity
+    expect home.ground.club == home.team
+    expect home.crowd is some(crowd) and crowd <= home.ground.capacity
   }
 }
 

@@ -71,7 +71,8 @@ pub data Game {
   ground: Ground,
   scored: u8,
   conceded: u8,
-  crowd: u16,
+  crowd: u16?,               // It's unknown for the match that she's following.
+  is_in_play: Bool = false,  // If so, the score is only the present one.
 }
 
 pub fn Game.outcome(self) -> Outcome {

@@ -161,7 +161,7 @@ fn longest(fact: Fact, feat: Feat) -> Halves {
 // Corvale's 6–0 win over Fennick on 2 January 2027 was their highest score at home on record.
 fn single(fact: Fact, measure: Measure) -> Halves {
   crowd = if measure == :crowd {
-    ", watched by {Int(fact.last_game().crowd).with_commas()},"
+    ", watched by {fact.finding.mark.size.with_commas()},"
   } else {
     ""
   }

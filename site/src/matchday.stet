@@ -1,0 +1,67 @@
+// The match that she's following: its stage, its score, and its place among the league's games.
+import ./history { Fixture, match_day, rounds_played_this_season }
+import ./league { Game, current_season }
+
+pub type Goals = u8 where it <= 30
+
+pub data Score { home: Goals = 0, away: Goals = 0 }
+
+pub type Stage = before_kick_off | in_play(Score) | full_time(Score)
+
+pub data Match { fixture: Fixture, stage: Stage = :before_kick_off }
+
+pub fn Match.score(self) -> Score? {
+  match @stage {
+    :before_kick_off => none
+    :in_play(score) | :full_time(score) => score
+  }
+}
+
+pub type End = home | away
+
+// What she can tell the scoreboard.
+pub type Call = kick_off | goal(End) | take_back(End) | full_time | resume
+
+// A call that doesn't apply leaves the match as it was.
+pub fn Match.after(self, call: Call) -> Match {
+  claim result.fixture == @fixture
+
+  stage: Stage = match (@stage, call) {
+    (:before_kick_off, :kick_off) => :in_play(Score {})
+    (:in_play(score), :goal(end)) => :in_play(score.changed(end, 1) else score)
+    (:in_play(score), :take_back(end)) => :in_play(score.changed(end, -1) else score)
+    (:in_play(score), :full_time) => :full_time(score)
+    (:full_time(score), :resume) => :in_play(score)
+    else => @stage
+  }
+
+  Match { ..self, stage }
+}
+
+fn Score.changed(self, end: End, goals: Int) -> Score? {
+  match end {
+    :home => Score { ..self, home: try Goals.of(goals + @home) }
+    :away => Score { ..self, away: try Goals.of(goals + @away) }
+  }
+}
+
+// The finished games and then, from kick-off, this match from each side.
+pub fn Match.added_to(self, finished: [Game]) -> List<Game> {
+  score = @score() else return finished
+  game = Game {
+    match_id: finished.size / 2,
+    season: current_season,
+    round: rounds_played_this_season,
+    date: match_day(current_season, rounds_played_this_season),
+    team: @fixture.home,
+    opponent: @fixture.away,
+    is_home: true,
+    ground: @fixture.home.ground_in(current_season),
+    scored: score.home,
+    conceded: score.away,
+    crowd: none,
+    is_in_play: @stage is :in_play(_),
+  }
+
+  finished + [game, game.reversed()]
+}
