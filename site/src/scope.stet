@@ -1,4 +1,5 @@
 // Which games are being talked about: the user's selection, and the scope of a single fact.
+import ./history { Fixture }
 import ./league { Club, Game, Ground, Season, current_season, first_season }
 
 pub type Venue = anywhere | home | away | at(Ground)
@@ -167,4 +168,30 @@ fn Selection.scopes_between(self, team: Club, opponent: Club?) -> List<Scope> {
 
 fn Selection.venues(self) -> List<Venue> {
   if @venue == :anywhere { [:anywhere, :home, :away] } else { [@venue] }
+}
+
+// What the charts select while a fixture's match is open.
+pub fn head_to_head(fixture: Fixture) -> Selection {
+  Selection { team: fixture.home, opponent: fixture.away }
+}
+
+// It's over all the seasons, and has no condition that the fixture's match doesn't meet.
+pub spec fn is_tried_for(scope: Scope, fixture: Fixture) -> Bool {
+  scope.seasons == (Seasons {})
+    and ((scope.team == fixture.home
+        and (scope.opponent is none or scope.opponent == fixture.away)
+        and scope.venue is :anywhere | :home)
+      or (scope.team == fixture.away
+        and (scope.opponent is none or scope.opponent == fixture.home)
+        and scope.venue is :anywhere | :away))
+}
+
+pub fn scopes_for(fixture: Fixture) -> List<Scope> {
+  claim every scope: Scope { result.has(scope) == is_tried_for(scope, fixture) }
+
+  four_ways(fixture.home, :home, fixture.away) + four_ways(fixture.away, :away, fixture.home)
+}
+
+fn four_ways(team: Club, venue: Venue, opponent: Club) -> List<Scope> {
+  [Scope { team }, Scope { team, venue }, Scope { team, opponent }, Scope { team, opponent, venue }]
 }

@@ -6,6 +6,20 @@ test "the search tries each condition that a selection leaves open" {
     == [:anywhere, :home, :away]
 }
 
+test "a match is searched for each club in four ways, at home or away as they're playing" {
+  scopes = scopes_for(Fixture { home: :corvale, away: :fennick })
+  expect scopes.map(scope => (scope.team, scope.conditions())) == [
+    (:corvale, []),
+    (:corvale, [:at_home]),
+    (:corvale, [:against(:fennick)]),
+    (:corvale, [:at_home, :against(:fennick)]),
+    (:fennick, []),
+    (:fennick, [:away]),
+    (:fennick, [:against(:corvale)]),
+    (:fennick, [:away, :against(:corvale)]),
+  ]
+}
+
 test "a club doesn't play itself" {
   expect Selection { team: :corvale, opponent: :corvale }.scopes().is_empty()
 }

@@ -1,10 +1,11 @@
-// Searches a selection for facts that are worth saying, and puts the best first.
+// Searches a selection or a match for facts that are worth saying, and puts the best first.
 import ./facts { Fact, Kind, facts_in, kind_of }
 import ./feats { Feat, Measure, is_implied }
 import ./findings { Topic }
+import ./history { Fixture }
 import ./league { Game }
 import ./rarity { Odds }
-import ./scope { Scope, Selection, is_tried, is_within }
+import ./scope { Scope, Selection, is_tried, is_tried_for, is_within, scopes_for }
 
 const shortest_run = 3
 
@@ -83,6 +84,54 @@ pub spec fn belongs(fact: Fact, all: [Game], odds: Odds, selection: Selection) -
     and fact.is_drawn_from(all)
     and fact.is_rated_by(odds)
     and is_news(fact, selection)
+}
+
+// From kick-off, `all` has the fixture's match among its games.
+pub fn search_match(all: [Game], odds: Odds, fixture: Fixture) -> Ranking {
+  claim every fact: Fact {
+    result.facts.has(fact) == belongs_to_match(fact, all, odds, fixture)
+  }
+
+  claim puts_home_first(result.facts, fixture)
+
+  var found = List<Fact>()
+  for scope in scopes_for(fixture) { found.append(match_news_in(all, odds, scope)) }
+  found.sort_by(fact => (-fact.score(), fact.scope.team != fixture.home))
+  Ranking { facts: found }
+}
+
+// Each of a match's scopes counts as the selection's own, with no condition added.
+fn match_news_in(all: [Game], odds: Odds, scope: Scope) -> List<Fact> {
+  claim every fact: Fact {
+    result.has(fact) == (fact.scope == scope and is_match_news(fact, all, odds))
+  }
+
+  var facts = facts_in(all, scope, news_topics, odds)
+  facts.retain(fact => is_worth_saying(fact, 0))
+  facts
+}
+
+pub spec fn belongs_to_match(fact: Fact, all: [Game], odds: Odds, fixture: Fixture) -> Bool {
+  is_tried_for(fact.scope, fixture) and is_match_news(fact, all, odds)
+}
+
+// It would be news if just its own conditions were selected, and it's no old record.
+spec fn is_match_news(fact: Fact, all: [Game], odds: Odds) -> Bool {
+  fact.is_drawn_from(all)
+    and fact.is_rated_by(odds)
+    and is_news(fact, Selection { opponent: fact.scope.opponent, venue: fact.scope.venue })
+    and fact.finding.topic is not :longest(_) | :biggest(_)
+}
+
+// On a tie, a line about the home side is never below one about the visitors.
+pub spec fn puts_home_first(facts: [Fact], fixture: Fixture) -> Bool {
+  every lower in 0..facts.size {
+    every upper in 0..lower {
+      if merit(facts[upper]) == merit(facts[lower]) and facts[lower].scope.team == fixture.home {
+        facts[upper].scope.team == fixture.home
+      }
+    }
+  }
 }
 
 // What's worth listing, as README.md has it. This names none of the constants or lists above, so
