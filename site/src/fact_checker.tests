@@ -19,6 +19,44 @@ pub fn check_sentence(sentence: Str, all: [Game]) {
   }
 }
 
+// `all` ends with the match in play, from each side. A line has to be true if that ends as it
+// stands, and without "If it stays", after more goals too.
+pub fn check_line_in_play(line: Str, all: [Game]) {
+  (finished, now) = (all[..all.size - 2], all[all.size - 2])
+  hedged = line.strip_prefix("If it stays {now.scored}–{now.conceded}, ")
+  more: List<u8> = if hedged is none { [0, 1, 4] } else { [0] }
+  for home in more {
+    for away in more {
+      end = Game { ..now, scored: now.scored + home, conceded: now.conceded + away }
+      check_sentence(
+        retold(hedged else line, hedged is not none, end),
+        finished + [end, end.reversed()],
+      )
+    }
+  }
+}
+
+// What a line in play promises that she can say at full time. `end` is the home side's game.
+fn retold(line: Str, is_hedged: Bool, end: Game) -> Text {
+  (have, this_is) = if is_hedged { ("will have", "this will be") } else { ("have now", "This is") }
+  for game in [end, end.reversed()] {
+    team = game.team.title
+    if line.strip_prefix("{team} {have} ") is some(rest) { return "{team} have {rest}" }
+    result = "{team}’s {result_heard(line, game)} on 16 January 2027 was"
+    for first in ["the first time", "the first time on record"] {
+      if line.strip_prefix("{this_is} {first} {team} have ") is some(rest) {
+        return "{result} {first} they had {rest}"
+      }
+    }
+
+    if is_hedged and line.strip_prefix("this will be {team}’s ") is some(rest) {
+      return "{result} their {rest}"
+    }
+  }
+
+  panic("this isn't worded as a line in play: {line}")
+}
+
 fn after(text: Str, marker: Str) -> Str {
   text.cut_text(marker).1 else panic("no '{marker}' in: {text}")
 }
@@ -70,6 +108,7 @@ fn check_season_names(text: Str) {
 pub fn hedges_heard(text: Str) -> Int {
   phrases: List<Text> = [" at home", " away from home", " against ", "at least ", "joint-"]
   Int(text.starts_with("Counting ") or text.starts_with("As of "))
+    + Int(text.starts_with("If it stays "))
     + Ground.all.count(ground => text.contains(" at {ground.title}"))
     + phrases.sum(phrase => text.split_text(phrase).list().size - 1)
 }
@@ -173,7 +212,11 @@ fn position_of(date_first: Str, games: [Game]) -> Int {
 // Checks "Corvale's 2–1 win over Fennick on 2 January 2027", and gives that game's position.
 fn named_game(text: Str, games: [Game]) -> Int {
   at = position_of(after(text, " on "), games)
-  game = games[at]
+  expect text.contains("’s {result_heard(text, games[at])} on ")
+  at
+}
+
+fn result_heard(text: Str, game: Game) -> Text {
   (noun, link) = if game.scored == game.conceded {
     ("draw", "with")
   } else if game.scored > game.conceded {
@@ -183,8 +226,7 @@ fn named_game(text: Str, games: [Game]) -> Int {
   }
 
   opponent = if text.contains(" against ") { "" } else { " {link} {game.opponent.title}" }
-  expect text.contains("’s {game.scored}–{game.conceded} {noun}{opponent} on ")
-  at
+  "{game.scored}–{game.conceded} {noun}{opponent}"
 }
 
 fn check_streak(text: Str, games: [Game]) {

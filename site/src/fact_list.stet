@@ -57,9 +57,11 @@ pub view Sentence(fact: Fact) {
       match part {
         :words(words) => "{words}"
         :team(_) | :count(_) => <b>{part.text()}</b>
-        :condition(_) | :at_least | :joint | :opening_run(_) => <span class="hedge">
-          {part.text()}
-        </span>
+        :condition(_)
+          | :at_least
+          | :joint
+          | :opening_run(_)
+          | :if_it_stays(_, _) => <span class="hedge">{part.text()}</span>
       }
     }
   </span>
@@ -77,7 +79,7 @@ view Tags(fact: Fact) {
       "Rarity"
       for star in 1..=5 { <i class.on={star <= fact.stars()}></i> }
     </span>
-    if fact.honor() is some(honor) { <span class="record">{honor.title}</span> }
+    if fact.label() is some(label) { <span class="record">{label}</span> }
   </span>
 }
 

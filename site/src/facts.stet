@@ -120,12 +120,25 @@ pub fn Fact.opening_run(self) -> Mark? {
   }
 }
 
-// Each condition is a hedge, and so are "at least", "joint" and an opening run.
+// The latest of its games, which for an old record isn't the one that it's about.
+pub fn Fact.latest_game(self) -> read Game { @games[@games.size - 1] }
+
+pub fn Fact.is_in_play(self) -> Bool { @latest_game().is_in_play }
+
+// It counts a match in play, and is only sure to be true if the score stays as it is.
+pub fn Fact.is_provisional(self) -> Bool {
+  if not @is_in_play() { return false }
+  :streak(feat) | :first(feat) = @finding.topic else return true
+  not feat.is_settled_in(@latest_game())
+}
+
+// Each condition is a hedge, and so are "at least", "joint", an opening run and "If it stays".
 pub fn Fact.hedges(self) -> Int {
   @scope.conditions().size
     + Int(@is_open_ended(@finding.mark))
     + Int(@is_shared())
     + Int(@opening_run() is not none)
+    + Int(@is_provisional())
 }
 
 pub fn Fact.score(self) -> Int { @rarity - hedge_cost * @hedges() }
@@ -175,6 +188,10 @@ pub fn Fact.honor(self) -> Honor? {
     :equals_record => if is_all_time { :equals_record } else { :joint_best_in_span }
     else => none
   }
+}
+
+pub fn Fact.label(self) -> Text? {
+  @honor().map(honor => "{honor.title}{if @is_provisional() { ", if it stays" } else { "" }}")
 }
 
 pub table Kind | title: Str    | plural: Str {

@@ -1,13 +1,16 @@
-import ./samples { with_form }
+import ./samples { in_play, with_form }
 
-fn label(topic: Topic, form: Str, seasons: Seasons) -> Str {
-  games = with_form(form)
+fn label(topic: Topic, form: Str, seasons: Seasons) -> Text {
+  label_in(with_form(form), topic, seasons: seasons)
+}
+
+fn label_in(games: [Game], topic: Topic, seasons: Seasons = Seasons {}) -> Text {
   facts = facts_in(games, Scope { team: :corvale, seasons }, [topic], Odds(games))
-  facts[0].honor()?.title else ""
+  facts[0].label() else ""
 }
 
 // The label over all the seasons, and over a span of them.
-fn labels(topic: Topic, form: Str) -> (Str, Str) {
+fn labels(topic: Topic, form: Str) -> (Text, Text) {
   (label(topic, form, Seasons {}), label(topic, form, Seasons.between(1995, 2003)))
 }
 
@@ -33,4 +36,12 @@ test "an opening run of three leaves a record as the longest known, and a span's
   expect label(:streak(:won), "WWLWWWW", Seasons {}) == "Outright record"
   expect label(:streak(:won), "WWWLWWW", Seasons {}) == "Equals record"
   expect label(:longest(:won), "WWWWLWWW", Seasons {}) == "Outright record"
+}
+
+test "in play a label gains its own hedge, unless the line is settled" {
+  expect label_in(in_play(with_form("LWWLWWW")), :streak(:won)) == "Outright record, if it stays"
+  expect label_in(in_play(with_form("LWLW")), :latest(:goals_scored))
+    == "Equals record, if it stays"
+  expect label_in(in_play(with_form("LWWLWWW")), :streak(:scored)) == "Outright record"
+  expect label_in(in_play(with_form("WWWWLWWW")), :streak(:won)) == ""
 }

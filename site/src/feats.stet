@@ -17,7 +17,7 @@ pub type Feat =
 
 pub fn Feat.holds(self, game: Game) -> Bool { @fits(game.scored, game.conceded) }
 
-fn Feat.fits(self, scored: u8, conceded: u8) -> Bool {
+fn Feat.fits(self, scored: Int, conceded: Int) -> Bool {
   match self {
     :won => scored > conceded
     :drew => scored == conceded
@@ -30,6 +30,26 @@ fn Feat.fits(self, scored: u8, conceded: u8) -> Bool {
     :clean_sheet => conceded == 0
     :conceded => conceded > 0
     :scored_under_three => scored < 3
+  }
+}
+
+// However many more goals either side scores, the game keeps the feat, or goes on lacking it.
+pub spec fn cannot_be_undone(feat: Feat, game: Game) -> Bool {
+  every us: Int {
+    every them: Int {
+      if us >= game.scored and them >= game.conceded { feat.fits(us, them) == feat.holds(game) }
+    }
+  }
+}
+
+pub fn Feat.is_settled_in(self, game: Game) -> Bool {
+  claim result == cannot_be_undone(self, game)
+
+  match self {
+    :won | :drew | :lost | :unbeaten | :winless | :no_draw => false
+    :scored | :failed_to_score => game.scored > 0
+    :clean_sheet | :conceded => game.conceded > 0
+    :scored_under_three => game.scored >= 3
   }
 }
 

@@ -79,6 +79,11 @@ pub fn Game.outcome(self) -> Outcome {
   if @scored > @conceded { :win } else if @scored == @conceded { :draw } else { :defeat }
 }
 
+// The score as a scoreboard shows it.
+pub fn Game.home_first(self) -> (u8, u8) {
+  if @is_home { (@scored, @conceded) } else { (@conceded, @scored) }
+}
+
 // The same match, as the opponent saw it.
 pub fn Game.reversed(self) -> Game {
   claim (result.outcome() == :win) == (@outcome() == :defeat)

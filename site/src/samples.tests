@@ -20,6 +20,12 @@ pub fn with_scores(scores: [(u8, u8)]) -> List<Game> {
   })
 }
 
+// The same games, while the last of them is being played.
+pub fn in_play(take games: List<Game>) -> List<Game> {
+  if edit games.last() is some(game) { game.is_in_play = true }
+  games
+}
+
 // The same from a form guide such as "WWDL", where a win is 1–0, a draw 1–1 and a defeat 0–1.
 pub fn with_form(form: Str) -> List<Game> {
   with_scores(form.bytes.map(letter => (u8(Int(letter != 'L')), u8(Int(letter != 'W')))))

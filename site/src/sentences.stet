@@ -14,6 +14,7 @@ pub type Part =
   | at_least
   | joint
   | opening_run(Int)
+  | if_it_stays(home: u8, away: u8)
 
 pub fn Part.text(self) -> Text {
   match self {
@@ -24,12 +25,13 @@ pub fn Part.text(self) -> Text {
     :at_least => "at least "
     :joint => "joint-"
     :opening_run(count) => "though the data opens with a run of at least {count}"
+    :if_it_stays(home, away) => "If it stays {home}–{away}"
   }
 }
 
 // What a listener hears as a hedge. The ranking has its own count, which has to agree with this.
 pub spec fn Part.is_hedge(self) -> Bool {
-  self is :condition(_) | :at_least | :joint | :opening_run(_)
+  self is :condition(_) | :at_least | :joint | :opening_run(_) | :if_it_stays(_, _)
 }
 
 pub fn say(fact: Fact) -> Text { sentence(fact).map(part => part.text()).join("") }
@@ -55,11 +57,40 @@ pub fn sentence(fact: Fact) -> List<Part> {
     result.has(:opening_run(count)) == (fact.opening_run()?.size == count)
   }
 
+  claim every home: u8 {
+    every away: u8 {
+      result.has(:if_it_stays(home, away))
+        == (fact.is_provisional() and fact.latest_game().home_first() == (home, away))
+    }
+  }
+
   claim result.count(part => part.is_hedge()) == fact.hedges()
 
   (opening, middle) = stated_conditions(fact)
   (start, end) = halves(fact)
-  opening + [Part.team(fact.scope.team)] + start + middle + end + doubt(fact) + words(".")
+  opening + subject(fact) + start + middle + end + doubt(fact) + words(".")
+}
+
+// The team, and whatever leads up to it while the match is in play.
+fn subject(fact: Fact) -> List<Part> {
+  (home, away) = fact.latest_game().home_first()
+  hedge: List<Part> = if fact.is_provisional() {
+    [:if_it_stays(home, away), :words(", ")]
+  } else {
+    []
+  }
+
+  hedge + words(lead_in(fact)) + [Part.team(fact.scope.team)]
+}
+
+fn lead_in(fact: Fact) -> Text {
+  if not fact.is_in_play() { return "" }
+  this_is = if fact.is_provisional() { "this will be" } else { "This is" }
+  match fact.finding.topic {
+    :first(_) => "{this_is} the first time{ever(fact)} "
+    :latest(_) => "{this_is} "
+    else => ""
+  }
 }
 
 // A span of seasons opens the sentence, and the other conditions go in the middle.
@@ -120,8 +151,7 @@ fn halves(fact: Fact) -> Halves {
 
 // Corvale have won their last 5 matches at home, their longest such run since 4 March 2006.
 fn streak(fact: Fact, feat: Feat) -> Halves {
-  have = if is_current(fact) and closing_year(fact) is none { "have" } else { "had" }
-  start = words(" {have} {wording.streak_verb(feat)} ")
+  start = words(" {have(fact)} {wording.streak_verb(feat)} ")
     + at_least(fact)
     + words("their last ")
     + count(fact)
@@ -129,22 +159,34 @@ fn streak(fact: Fact, feat: Feat) -> Halves {
   (start, words(", their ") + joint(fact) + words("longest such run {reach(fact)}"))
 }
 
+fn have(fact: Fact) -> Str {
+  if fact.is_provisional() { return "will have" }
+  if fact.is_in_play() { return "have now" }
+  if is_current(fact) and closing_year(fact) is none { "have" } else { "had" }
+}
+
 // Corvale's 2–1 win over Fennick on 2 January 2027 was the first time they had won at home since
 // 4 March 2026, ending a run of 9 such matches without a win.
 fn first(fact: Fact, feat: Feat) -> Halves {
-  (ever, since) = match fact.game_before() {
-    some(game) => ("", " since {long_date(game.date)}")
-    none => (" {all_time(fact)}", "")
+  since = if fact.game_before() is some(game) { " since {long_date(game.date)}" } else { "" }
+  such = if fact.scope.opponent is none and fact.scope.venue == :anywhere { "" } else { " such" }
+  link = if fact.is_in_play() {
+    " have"
+  } else {
+    "’s {match_words(fact)} was the first time{ever(fact)} they had"
   }
 
-  such = if fact.scope.opponent is none and fact.scope.venue == :anywhere { "" } else { " such" }
-  start =
-    words("’s {match_words(fact)} was the first time{ever} they had {wording.ending_verb(feat)}")
+  start = words("{link} {wording.ending_verb(feat)}")
   end = words("{since}, ending a run of ")
     + at_least(fact)
     + count(fact)
     + words("{such} {wording.run_noun(feat)}")
   (start, end)
+}
+
+// A first with no last time is the first in all the games.
+fn ever(fact: Fact) -> Text {
+  if fact.game_before() is none { " {all_time(fact)}" } else { "" }
 }
 
 // Corvale's longest run of wins at home on record is 11, from 4 March 2006 to 2 December 2006.
@@ -167,11 +209,13 @@ fn single(fact: Fact, measure: Measure) -> Halves {
   }
 
   still_stands = fact.finding.topic is :biggest(_) and is_current(fact)
-  start = words(
+  link = if fact.last_game().is_in_play {
+    "’s "
+  } else {
     "’s {match_words(fact)}{crowd} {if still_stands { "is still" } else { "was" }} their "
-  )
-    + joint(fact)
-    + words(wording.superlative(measure))
+  }
+
+  start = words(link) + joint(fact) + words(wording.superlative(measure))
   (start, words(" {reach(fact)}"))
 }
 

@@ -1,12 +1,13 @@
-import ./fact_checker { check_sentence, games_described, hedges_heard }
+import ./fact_checker { check_line_in_play, check_sentence, games_described, hedges_heard }
 import ./facts { facts_in }
 import ./feats { Feat, Measure }
 import ./findings { Topic }
-import ./history { all_games }
+import ./history { all_games, next_fixtures }
 import ./league { Club, Game, Ground, Season }
+import ./matchday { Match, Score }
 import ./rarity { Odds }
-import ./samples { with_form, with_scores }
-import ./scope { Scope, Seasons, Selection, Venue }
+import ./samples { in_play, with_form, with_scores }
+import ./scope { Scope, Seasons, Selection, Venue, scopes_for }
 import ./search { search }
 
 fn said(topic: Topic, games: [Game], scope: Scope = Scope { team: :corvale }) -> Text {
@@ -169,4 +170,53 @@ test "an opponent comes before the ground only in a line that says when it close
   expect said(:streak(:won), games, scope: Scope { ..scope, seasons: Seasons { to: 2000 } })
     == "As of the end of 2000/01, Corvale had won their last 3 matches at Kiln Street against Glasshaven, "
       + "their longest such run on record."
+}
+
+test "in play, a line begins with the score, home side first" {
+  expect said(:streak(:won), in_play(with_form("LWWW")))
+    == "If it stays 1–0, Corvale will have won their last 3 matches, their longest such run on record."
+  visitors = in_play(with_form("WWWW")).map(game => game.reversed())
+  expect said(:streak(:lost), visitors, scope: Scope { team: :fennick })
+    == "If it stays 1–0, Fennick will have lost at least their last 4 matches, their longest such run on record."
+  expect said(:first(:won), in_play(with_form("LWWWD")))
+    == "If it stays 1–1, this will be the first time Corvale have failed to win since 1 January 2000, "
+      + "ending a run of 3 wins."
+  expect said(:latest(:winning_margin), in_play(with_scores([(4, 0), (5, 1)])))
+    == "If it stays 5–1, this will be Corvale’s joint-biggest margin of victory on record."
+}
+
+test "a streak or a first that no goal could undo is settled, but the size of the match isn't" {
+  expect said(:streak(:scored), in_play(with_form("LWDW")))
+    == "Corvale have now scored in their last 3 matches, their longest such run on record."
+  games = in_play(with_scores([(2, 0), (0, 0), (3, 0)]))
+  expect said(:first(:scored_under_three), games)
+    == "This is the first time on record Corvale have scored three or more, "
+      + "ending a run of at least 2 matches without scoring three."
+  expect said(:latest(:goals_scored), games)
+    == "If it stays 3–0, this will be Corvale’s highest score on record."
+}
+
+test "whatever can be said of a match in play gets past the fact checker, however it ends" {
+  set_time_limit(120s)
+  finished = all_games()
+  odds = Odds(finished)
+  topics = every_topic.filter(topic => topic is not :longest(_) | :biggest(_))
+  scores = [
+    Score {}, Score { home: 1 }, Score { away: 1 }, Score { home: 2, away: 2 },
+    Score { home: 3, away: 1 }, Score { away: 7 }, Score { home: 30, away: 30 },
+  ]
+  var worded = Set<Topic>()
+  for fixture in next_fixtures() {
+    theirs = finished.filter(game => game.team == fixture.home or game.team == fixture.away)
+    for score in scores {
+      all = Match { fixture, stage: :in_play(score) }.added_to(theirs)
+      for fact in scopes_for(fixture).flat_map(scope => facts_in(all, scope, topics, odds)) {
+        check_line_in_play(say(fact), all)
+        expect hedges_heard(say(fact)) == fact.hedges()
+        worded.add(fact.finding.topic)
+      }
+    }
+  }
+
+  expect topics.filter(topic => not worded.has(topic)) == [:latest(:crowd)]
 }
