@@ -1,11 +1,21 @@
-// Keeps the selection in the page's address, so that Back undoes a click and a link can be shared.
+// Keeps the selection and the match in the page's address, so that Back undoes a click and a link
+// can be shared.
+import ./history { next_fixtures }
 import ./league { Club, Ground, Season, current_season, first_season }
-import ./scope { Seasons, Selection, Venue }
+import ./matchday { Goals, Match, Score, Stage }
+import ./scope { Seasons, Selection, Venue, head_to_head }
 
 pub fn address_of(selection: Selection) -> Href {
   (team, opponent) = (selection.team?.name else "", selection.opponent?.name else "")
   (venue, seasons) = (venue_name(selection.venue), selection.seasons)
   "?team={team}&opponent={opponent}&venue={venue}&from={seasons.from}&to={seasons.to}"
+}
+
+// A match that isn't open is still followed, behind the ordinary search.
+pub fn address_with(selection: Selection, followed: Match, is_open: Bool) -> Href {
+  (home, stage) = (followed.fixture.home.name, followed.stage.name)
+  score = followed.score().map(goals => "{goals.home}-{goals.away}") else ""
+  "{address_of(selection)}&match={home}&stage={stage}&score={score}&open={is_open}"
 }
 
 // `query` looks up a part of the address. Anything that makes no sense is left unselected.
@@ -24,6 +34,33 @@ pub fn selection_from(query: fn(Str) -> Text?) -> Selection {
     seasons: Seasons.between(from, to),
   }
 }
+
+// A match goes by its home side. With a score or a stage that makes no sense, it hasn't kicked off.
+pub fn match_from(query: fn(Str) -> Text?) -> Match? {
+  home = try Club.from_name(try query("match"))
+  fixture = try next_fixtures().first_where(next => next.home == home)
+  stage: Stage = match (query("stage") else "", read_score(query("score") else "")) {
+    ("in_play", some(score)) => :in_play(score)
+    ("full_time", some(score)) => :full_time(score)
+    else => :before_kick_off
+  }
+
+  Match { fixture, stage }
+}
+
+// A match is only open while the charts select its home side against its visitors.
+pub fn open_match_from(query: fn(Str) -> Text?) -> Match? {
+  followed = try match_from(query)
+  is_open = query("open") == "true" and selection_from(query) == head_to_head(followed.fixture)
+  if is_open { followed } else { none }
+}
+
+fn read_score(text: Str) -> Score? {
+  (home, away) = text.cut('-')
+  Score { home: try read_goals(home), away: try read_goals(try away) }
+}
+
+fn read_goals(text: Str) -> Goals? { Goals.of(try text.parse_digits(10)) }
 
 fn read_season(text: Str) -> Season? { Season.of(try text.to_int()) }
 
