@@ -20,6 +20,7 @@
   --equal: #5cc8ff;
   --opening: #ff74b8;
   --before: #ffffff;
+  --in-play: #ff8a5c;
   scrollbar-color: var(--line) transparent;
 }
 
@@ -54,6 +55,10 @@ html, body { background: var(--night); color: var(--text); }
    when a sentence would leave no room for its matches. */
 .findings { min-height: max(32rem, 100dvh - 25.2rem); }
 
+/* The scoreboard goes above the evidence, so that it moves neither the charts nor the list. */
+.findings.with-match { grid-template-rows: auto 1fr; }
+.with-match > .facts { grid-area: 1 / 1 / 3; }
+
 /* On a smaller screen, the charts become a row to swipe through. */
 @media (max-width: 1100px) {
   .charts { grid-template-columns: repeat(4, min(22rem, 88%)); overflow-x: auto; scroll-snap-type: x proximity; }
@@ -65,6 +70,8 @@ html, body { background: var(--night); color: var(--text); }
   .masthead { column-gap: 0.5rem; }
   .masthead h1 { font-size: 1.2rem; }
   .findings { grid-template-columns: minmax(0, 1fr); grid-template-rows: 27rem minmax(44rem, auto); min-height: 0; }
+  .findings.with-match { grid-template-rows: auto 27rem minmax(44rem, auto); }
+  .with-match > .facts { grid-area: auto; }
 }
 
 /* These light a match up, wherever it's drawn. */

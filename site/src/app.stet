@@ -4,10 +4,12 @@ import widgets/tooltips
 import ./club_chart { ClubChart }
 import ./commands
 import ./cue_sheet { CueSheet }
+import ./desk
 import ./evidence_panel { EvidencePanel }
 import ./fact_list { FactList }
 import ./fixtures { Fixtures }
 import ./ground_chart { GroundChart }
+import ./scoreboard { Scoreboard }
 import ./season_chart { SeasonChart }
 
 view Page() {
@@ -37,7 +39,8 @@ view Page() {
         <GroundChart/>
         <SeasonChart/>
       </div>
-      <div class="findings">
+      <div class="findings" class.with-match={desk.open_match is not none}>
+        if desk.open_match is some(open) { <Scoreboard open={open}/> }
         <FactList/>
         <EvidencePanel/>
       </div>

@@ -1,24 +1,40 @@
-// The statistician's desk: what she has selected, the facts that it gives, and the one she's
-// reading.
+// The statistician's desk: what she has selected, the match that she's following, the facts that
+// those give, and the one she's reading.
 import router
-import ./address { address_of, selection_from }
+import ./address { address_of, address_with, match_from, open_match_from, selection_from }
 import ./evidence { Exhibit }
 import ./facts { Fact, FactId, Kind }
-import ./history
+import ./history { Fixture }
+import ./matchday { Call, Match }
 import ./rarity { Odds }
-import ./scope { Selection }
-import ./search { search }
+import ./scope { Selection, head_to_head }
+import ./search { search, search_match }
 
 const facts_listed = 25
 
+// These are the finished games, which are all that the charts and the ordinary search ever see.
 pub live games = history.all_games()
 live odds = Odds(@games)
 
 pub live selection = selection_from(name => router.query(name))
+pub live open_match = open_match_from(name => router.query(name))
+
+// A match that has kicked off is followed even while it isn't open.
+pub live followed: Match? = match match_from(name => router.query(name)) {
+  some(known) if known.stage != :before_kick_off => known
+  else => none
+}
+
 pub var kind: Kind? = none
 var chosen_id: FactId? = none
 
-live ranking = search(@games, @odds, @selection)
+pub live games_searched = @open_match?.added_to(@games) else @games
+
+live ranking = match @open_match {
+  some(open) => search_match(@games_searched, @odds, open.fixture)
+  none => search(@games, @odds, @selection)
+}
+
 pub live listed = @ranking.shortlist(@kind, facts_listed)
 
 // The best fact stands in whenever the one that she chose isn't on the list.
@@ -30,7 +46,24 @@ pub live exhibits: List<Exhibit> = @chosen.map(evidence.exhibits) else []
 pub fn select(next: Selection, gesture: Str = "") {
   if next == @selection { return }
   @chosen_id = none
-  router.step(address_of(next), name: gesture)
+  address = @followed.map(it => address_with(next, it, false)) else address_of(next)
+  router.step(address, name: gesture)
+}
+
+// Only one match is followed, so every other fixture's has yet to kick off.
+pub fn match_of(fixture: Fixture) -> Match {
+  if @followed is some(known) and known.fixture == fixture { known } else { Match { fixture } }
+}
+
+pub fn open(fixture: Fixture) {
+  @chosen_id = none
+  router.step(address_with(head_to_head(fixture), match_of(fixture), true))
+}
+
+pub fn call(made: Call) {
+  before = @open_match else return
+  after = before.after(made)
+  if after != before { router.step(address_with(@selection, after, true)) }
 }
 
 pub fn show_kind(wanted: Kind?) { @kind = wanted }

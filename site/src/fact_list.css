@@ -4,6 +4,7 @@
   gap: 0 1rem; padding: 0.35rem 1rem 0; border-bottom: 1px solid var(--line);
 }
 .facts :global([role="tablist"]) { border: 0; box-shadow: none; }
+.left-out-match { margin: 0; padding: 0.4rem 1rem; border-bottom: 1px solid var(--line); background: var(--raised); font-size: 0.86rem; }
 .scroller { flex: 1; min-height: 0; margin: 0; padding: 0; overflow-y: auto; }
 
 ol { margin: 0; padding: 0; list-style: none; }

@@ -3,6 +3,7 @@ import widgets/tabs
 import ./cue_sheet { PinButton }
 import ./desk
 import ./facts { Fact, Kind, kind_of }
+import ./matchday { Match }
 import ./scope { Selection }
 import ./sentences { say, sentence }
 
@@ -22,13 +23,30 @@ pub view FactList() {
         view label(kind) { {kind?.plural else "All"} }
       </tabs.Tabs>
     </header>
-    <tabs.Panel id="kinds" class="scroller" key={(desk.selection, desk.kind)}>
+    if desk.open_match is none and desk.followed is some(followed) {
+      <LeftOut followed={followed}/>
+    }
+    <tabs.Panel
+      id="kinds"
+      class="scroller"
+      key={(desk.selection, desk.open_match?.fixture, desk.kind)}
+    >
       if desk.listed.is_empty() { <NothingToSay/> }
       <ol>
         for rank, fact in desk.listed key rank { <Row fact={fact} rank={rank + 1}/> }
       </ol>
     </tabs.Panel>
   </section>
+}
+
+view LeftOut(followed: Match) {
+  score = followed.score() else return
+  (home, away) = (followed.fixture.home.title, followed.fixture.away.title)
+
+  <p class="left-out-match">
+    "This search leaves this match out: {home} {score.words()} {away} "
+    "({followed.stage.title().lower_ascii()})."
+  </p>
 }
 
 view Row(fact: Fact, rank: Int) {

@@ -9,5 +9,6 @@
 .fixture[aria-pressed="true"] { border-color: var(--proof); color: var(--proof); }
 b { border-bottom: 2px solid; letter-spacing: 0.03em; }
 small { color: var(--dim); }
+small.score { color: white; font-size: inherit; font-weight: 700; font-variant-numeric: tabular-nums; }
 
 @media (max-width: 1250px) { .fixtures { order: 1; flex-basis: 100%; } }

@@ -1,4 +1,4 @@
-// The next round's matches. One click sets the desk up for a match.
+// The next round's matches. One click opens a match.
 import ./desk
 import ./history { Fixture, next_fixtures }
 import ./league { Club }
@@ -7,24 +7,25 @@ import ./scope { Selection }
 pub view Fixtures() {
   <div class="fixtures" role="group" aria-label="Next round">
     <span class="heading">"Next round"</span>
-    for fixture in next_fixtures() key fixture.home { <Match fixture={fixture}/> }
+    for fixture in next_fixtures() key fixture.home { <FixtureButton fixture={fixture}/> }
   </div>
 }
 
-view Match(fixture: Fixture) {
-  live head_to_head = Selection { team: fixture.home, opponent: fixture.away }
-  live is_picked = desk.selection == @head_to_head
-  live name = "{fixture.home.title} v {fixture.away.title}"
+view FixtureButton(fixture: Fixture) {
+  live is_open = desk.open_match?.fixture == fixture
+  live score = desk.match_of(fixture).score()
+  live between = @score?.words() else "v"
+  live name = "{fixture.home.title} {@between} {fixture.away.title}"
 
   <button
     class="plain fixture"
     aria-label={@name}
-    aria-pressed={@is_picked}
+    aria-pressed={@is_open}
     data-tip={@name}
-    on.click={desk.select(if @is_picked { Selection {} } else { @head_to_head })}
+    on.click={if @is_open { desk.select(Selection {}) } else { desk.open(fixture) }}
   >
     <Code club={fixture.home}/>
-    <small>"v"</small>
+    <small class.score={@score is not none}>{@between}</small>
     <Code club={fixture.away}/>
   </button>
 }

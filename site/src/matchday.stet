@@ -6,7 +6,15 @@ pub type Goals = u8 where it <= 30
 
 pub data Score { home: Goals = 0, away: Goals = 0 }
 
+pub fn Score.words(self) -> Text { "{@home}–{@away}" }
+
 pub type Stage = before_kick_off | in_play(Score) | full_time(Score)
+
+pub table Stage.title(self) -> Str {
+  :before_kick_off => "Before kick-off"
+  :in_play(_)      => "In play"
+  :full_time(_)    => "Full time"
+}
 
 pub data Match { fixture: Fixture, stage: Stage = :before_kick_off }
 

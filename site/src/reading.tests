@@ -1,5 +1,23 @@
 // Steps for page tests that read a line as she would.
 import test_tabs { BrowserTab, css }
+import ./address { address_with }
+import ./history { next_fixtures }
+import ./league { Club }
+import ./matchday { Match, Stage }
+import ./scope { head_to_head }
+
+// The address at which this club's home match is open.
+pub fn match_address(home: Club, stage: Stage) -> Text {
+  fixture = next_fixtures().first_where(next => next.home == home) else panic("they're away")
+  "/{address_with(head_to_head(fixture), Match { fixture, stage }, true)}"
+}
+
+// The stage and the score, or nothing if no match is open.
+pub fn scoreboard_words(tab: BrowserTab) -> Text {
+  tab.texts(css(".scoreboard :is(.stage, output)")).join(", ")
+}
+
+pub fn lines_listed(tab: BrowserTab) -> List<Text> { tab.texts(css(".fact .sentence")) }
 
 pub fn choose_line(tab: BrowserTab, line: Str) {
   at = tab.texts(css(".fact .sentence")).find_where(text => text == line)
