@@ -3,10 +3,11 @@ import widgets/dialog
 import widgets/shortcuts { Command }
 import ./cue_sheet
 import ./desk
+import ./matchday { Call }
 import ./scope { Selection }
 import ./sentences { say }
 
-type Order = next | previous | pin | copy_line | clear | help
+type Order = next | previous | pin | copy_line | clear | score(Call) | help
 
 const commands: List<Command<Order>> = [
   Command { id: :next, label: "Next sentence", keys: "j" },
@@ -14,6 +15,10 @@ const commands: List<Command<Order>> = [
   Command { id: :pin, label: "Pin it, or take it off", keys: "p" },
   Command { id: :copy_line, label: "Copy it", keys: "c" },
   Command { id: :clear, label: "Clear the selection", keys: "x" },
+  Command { id: :score(:goal(:home)), label: "Add a home goal", keys: "h" },
+  Command { id: :score(:goal(:away)), label: "Add an away goal", keys: "a" },
+  Command { id: :score(:take_back(:home)), label: "Take back a home goal", keys: "shift+h" },
+  Command { id: :score(:take_back(:away)), label: "Take back an away goal", keys: "shift+a" },
   Command { id: :help, label: "Show this help", keys: "?" },
 ]
 
@@ -29,6 +34,7 @@ pub fn press(key: KeyEvent) {
     :pin => if desk.chosen is some(fact) { cue_sheet.toggle_cue(say(fact)) }
     :copy_line => if desk.chosen is some(fact) { cue_sheet.copy_text(say(fact)) }
     :clear => desk.select(Selection {})
+    :score(call) => desk.call(call)
     :help => open_help()
   }
 }
@@ -44,22 +50,45 @@ pub fn open_help() { @is_help_open = true }
 
 pub view Help() {
   if @is_help_open {
-    <dialog.Dialog aria-label="How it works" on.close={@is_help_open = false}>
-      <h2>"How it works"</h2>
+    <dialog.Dialog aria-label="How it works" class="help" on.close={@is_help_open = false}>
+      // Otherwise Close would get the focus, and the help would open scrolled to its end.
+      <h2 tabindex="-1" autofocus>"How it works"</h2>
       <p>
         "Click a team, an opponent, a ground or some seasons. The page searches those matches for "
         "streaks, records and firsts. Choose a sentence to light up the matches that prove it."
       </p>
       <p>
-        "A hedge is anything underlined: a condition, an “at least”, a “joint” or a “though”. Leave "
-        "one out on air and the line may be false. Rare feats rank high, and each hedge pulls a line "
-        "down."
+        "A hedge is anything underlined: a condition, an “at least”, a “joint”, a “though” or an "
+        "“If it stays”. Leave one out on air and the line may be false. Rare feats rank high, and "
+        "each hedge pulls a line down."
       </p>
       <p>
         "The Merrow Isle League is made up. “On record” means since its books begin, in 1987/88."
       </p>
+      <MatchHelp/>
       <shortcuts.Sheet commands={commands}/>
       <footer><button on.click={@is_help_open = false}>"Close"</button></footer>
     </dialog.Dialog>
   }
+}
+
+view MatchHelp() {
+  <h3>"Following a match"</h3>
+  <p>
+    "Click a fixture, press “Kick off”, and keep the score with the buttons or the keys below. "
+    "“Full time” ends the match, and “Resume” undoes that. The page searches both clubs over all "
+    "seasons: with no condition, at home or away as they’re playing, against this opponent, and "
+    "with both. It leaves out old records."
+  </p>
+  <p>
+    "From kick-off the match counts as both clubs’ latest, with no crowd, and the evidence marks it "
+    "“In play” until full time. A line that begins “If it stays” is true if the match ends at that "
+    "score, home side first. Any other is settled, and no further goal can undo it. A chosen line "
+    "stays chosen while it’s listed, and a pinned line stays as it was saved."
+  </p>
+  <p>
+    "Change the selection, or click the fixture again, for the ordinary search. That and the charts "
+    "leave the match out, even at full time. The fixture’s button shows the score and reopens the "
+    "match, and opening another fixture drops it. Reloading keeps the match, and Back undoes a step."
+  </p>
 }

@@ -1,4 +1,6 @@
 import test_tabs { css, open_tab }
+import ./matchday { Score }
+import ./reading { lines_listed, match_address, scoreboard_words }
 
 with test_tabs
 
@@ -21,9 +23,17 @@ test "with nothing listed, the keys do nothing" {
 test "the help lists the keys" {
   tab = open_tab("/")
   tab.press("?")
-  expect tab.is_visible("Next sentence")
+  expect tab.is_visible("Next sentence") and tab.is_visible("Take back an away goal")
+  expect tab.is_visible("Following a match")
   tab.click("Close")
   expect not tab.is_visible("Next sentence")
+}
+
+test "the help opens at its top, even if it's taller than the window" {
+  tab = open_tab("/")
+  tab.resize(1280, 500)
+  tab.press("?")
+  expect tab.bounding_box(css("dialog h2")).y >= 0.0
 }
 
 test "a line stays pinned if the key is held a moment too long" {
@@ -44,4 +54,52 @@ test "holding a key does the same as pressing it once, except that j and k go on
   held.key_up(key)
   for _ in 0..(if key is "j" | "k" { 4 } else { 1 }) { pressed.press(key) }
   expect held.screen() == pressed.screen()
+}
+
+test "h and a add a goal, and with Shift take it back" {
+  tab = open_tab(match_address(:glasshaven, :in_play(Score {})))
+  goalless = lines_listed(tab)
+  for key in ["h", "a", "a", "a", "shift+a"] { tab.press(key) }
+  expect scoreboard_words(tab) == "In play, 1–2" and lines_listed(tab) != goalless
+  for key in ["shift+a", "shift+a", "shift+h"] { tab.press(key) }
+  expect lines_listed(tab) == goalless
+
+  // There's no goal left to take back, so this isn't even a step for Back.
+  tab.press("shift+h")
+  expect scoreboard_words(tab) == "In play, 0–0" and lines_listed(tab) == goalless
+  tab.back()
+  expect scoreboard_words(tab) == "In play, 1–0"
+}
+
+test "a key that's held adds one goal, and quick presses are all counted, up to 30" {
+  set_time_limit(120s)
+  tab = open_tab(match_address(:glasshaven, :in_play(Score {})))
+  tab.key_down("h")
+  tab.key_repeat("h")
+  tab.key_up("h")
+  for _ in 0..31 { tab.press("a") }
+  expect scoreboard_words(tab) == "In play, 1–30"
+}
+
+test "the keys still work when the button that had the focus is turned off" {
+  tab = open_tab(match_address(:glasshaven, :in_play(Score { home: 1 })))
+  tab.click("Take back a goal for Glasshaven")
+  tab.press("a")
+  expect scoreboard_words(tab) == "In play, 0–1"
+}
+
+test "the goal keys do nothing before kick-off, at full time, or in the ordinary search" {
+  tab = open_tab("/")
+  stages: List<List<Text>> = [
+    [],
+    ["Glasshaven v Elmsworth"],
+    ["Kick off", "Full time"],
+    ["Resume", "Clear opponent"],
+  ]
+  for steps in stages {
+    for step in steps { tab.click(step) }
+    address = tab.address()
+    for key in ["h", "a"] { tab.press(key) }
+    expect tab.address() == address
+  }
 }

@@ -1,0 +1,2 @@
+.help { width: 44rem; max-width: calc(100vw - 2rem); }
+h2 { outline: none; }
