@@ -13,5 +13,6 @@ blockquote { margin: 0; padding: 0; border: 0; font-size: 1.16rem; }
 .games :global(:is(td, th):last-child) { padding-inline-end: 1rem; }
 .games :global(td), .games :global(th) { height: auto; padding: 0.25rem 0.5rem; white-space: nowrap; font-variant-numeric: tabular-nums; }
 b.win { color: var(--win); }
+b.in-play { color: var(--in-play); }
 b.defeat { color: #f08a83; }
 .games :global(tr), .games :global(th) { --row-background: var(--panel); background: var(--panel); }

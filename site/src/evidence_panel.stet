@@ -24,14 +24,21 @@ pub view EvidencePanel() {
 }
 
 view Exhibits(fact: Fact) {
-  var open = Role.proof
+  var picked = Role.proof
+
+  // A goal can take away the group that she was reading, and leave the line chosen.
+  live open: Role = if desk.exhibits.any(exhibit => exhibit.role == @picked) {
+    @picked
+  } else {
+    :proof
+  }
 
   <tabs.Tabs
     id="exhibits"
     aria-label="Matches to list"
     items={desk.exhibits.map(exhibit => exhibit.role)}
     selected={@open}
-    on.select={@open = value}
+    on.select={@picked = value}
   >
     view label(role) {
       <span class="swatch lit-{role.name}"></span>
@@ -58,17 +65,18 @@ fn line_for(number: Int, game: Game) -> Line {
     date: game.date,
     opponent: game.opponent.title,
     ground: "{game.ground.title} ({if game.is_home { "H" } else { "A" }})",
-    result: "{game.outcome().letter} {scoreline(game)}",
+    result: "{if game.is_in_play { "In play" } else { game.outcome().letter }} {scoreline(game)}",
     crowd: game.crowd.map(crowd => Int(crowd)),
   }
 }
 
 // The newest game comes first, so the top row's number is the count in the sentence.
 view GameTable(games: [Game]) {
+  live result_width: data_table.Width = if games.any(game => game.is_in_play) { 112 } else { 78 }
   live columns = [
     data_table.column("number", "#", width: 50, numeric: true),
     data_table.column("date", "Date", width: 112),
-    data_table.column("result", "Result", width: 78),
+    data_table.column("result", "Result", width: @result_width),
     data_table.column("opponent", "Opponent", width: 105),
     data_table.column("ground", "Ground", width: 150),
     data_table.column("crowd", "Crowd", width: 85, numeric: true),
@@ -83,6 +91,7 @@ view GameTable(games: [Game]) {
         "result" => <b
           class.win={line.result.starts_with("W")}
           class.defeat={line.result.starts_with("L")}
+          class.in-play={line.result.starts_with("In play")}
         >
           {line.result}
         </b>

@@ -1,7 +1,10 @@
 import test_tabs { BrowserTab, css, open_tab }
 import ./fact_checker { games_described }
 import ./history { all_games }
-import ./reading { dates_listed }
+import ./matchday { Score }
+import ./reading {
+  choose_line, chosen_tags, dates_listed, group_names, lines_listed, match_address,
+}
 
 with test_tabs
 
@@ -141,4 +144,33 @@ test "at any size of window, the longest sentence is shown whole with its wall a
       expect rows_in_sight(tab) >= 3
     }
   }
+}
+
+fn top_row(tab: BrowserTab) -> List<Text> { tab.texts(css("tbody td"))[..6] }
+
+test "from kick-off the match is in the table, with no crowd, and in play until full time" {
+  tab = open_tab(match_address(:glasshaven, :before_kick_off))
+  tab.click("Kick off")
+  expect lines_listed(tab)[0]
+    == "If it stays 0–0, this will be the first time Glasshaven have failed to win since 7 November 2026, ending a run of 6 wins."
+  expect chosen_tags(tab) == ["1 hedge"] and group_names(tab)[0] == "The gap 6 matches"
+  expect not lines_listed(tab).any(line => line.contains("attended"))
+  tab.click("The match 1 match")
+  expect top_row(tab) == ["1", "16 Jan 2027", "In play 0–0", "Elmsworth", "Lantern Field (H)", ""]
+  expect not tab.overflows_horizontally(css("tbody td:nth-child(3)"))
+  tab.click("Full time")
+  expect top_row(tab) == ["1", "16 Jan 2027", "D 0–0", "Elmsworth", "Lantern Field (H)", ""]
+}
+
+test "when a goal takes away the group that's open, the table goes back to the proof" {
+  tab = open_tab(match_address(:glasshaven, :in_play(Score { home: 7 })))
+  choose_line(
+    tab,
+    "If it stays 7–0, this will be Elmsworth’s joint-biggest margin of defeat on record.",
+  )
+  tab.click("Last to equal it 1 match")
+  expect dates_listed(tab) == ["13 Jan 2007"]
+  tab.press("h")
+  expect tab.texts(css(".evidence [aria-selected=true]")) == ["The match 1 match"]
+  expect top_row(tab) == ["1", "16 Jan 2027", "In play 0–8", "Glasshaven", "Lantern Field (A)", ""]
 }

@@ -13,4 +13,11 @@ figcaption {
 .wall .left-out { background: var(--raised); }
 .wall i:not(.lit-none) { z-index: 1; background: var(--light); }
 
+/* The match in play is in the last column, so there's room beside it for the dot that the caption explains. */
+.in-play { position: relative; color: var(--in-play); font-weight: 700; }
+.in-play::after {
+  content: ""; position: absolute; top: calc(50% - 3px); left: calc(100% + 5px);
+  width: 6px; height: 6px; border-radius: 50%; background: var(--in-play);
+}
+
 @media (prefers-reduced-motion: reduce) { .wall i { transition: none; } }

@@ -5,11 +5,11 @@ import ./desk
 import ./evidence { roles_by_match }
 import ./facts { Fact }
 import ./league { Game, first_season, short_date }
-import ./wording { result_words }
+import ./wording { result_words, scoreline }
 
 pub view Wall(fact: Fact) {
   live team = fact.scope.team
-  live games = desk.games.filter(game => game.team == @team)
+  live games = desk.games_searched.filter(game => game.team == @team)
   live roles = roles_by_match(desk.exhibits)
 
   <figure>
@@ -18,6 +18,7 @@ pub view Wall(fact: Fact) {
       <span>
         "The {fact.games.size.with_noun("match", "matches")} searched for this fact are in color"
       </span>
+      if fact.is_in_play() { <span class="in-play">"In play"</span> }
     </figcaption>
     <div
       class="wall"
@@ -28,6 +29,7 @@ pub view Wall(fact: Fact) {
         <i
           class="{game.outcome().name} lit-{@roles.get(game.match_id)?.name else "none"}"
           class.left-out={not fact.scope.admits(game)}
+          class.in-play={game.is_in_play}
           style.grid-column="{game.season - first_season + 1}"
           style.grid-row="{Int(game.round) + 1}"
           data-tip={describe(game)}
@@ -39,5 +41,11 @@ pub view Wall(fact: Fact) {
 }
 
 fn describe(game: Game) -> Text {
-  "{short_date(game.date)}: {result_words(game, true)} at {game.ground.title}"
+  result = if game.is_in_play {
+    "In play, {scoreline(game)} against {game.opponent.title}"
+  } else {
+    result_words(game, true)
+  }
+
+  "{short_date(game.date)}: {result} at {game.ground.title}"
 }

@@ -3,7 +3,8 @@ import ./evidence { Role }
 import ./fact_checker { games_described }
 import ./history { all_games }
 import ./league
-import ./reading { choose_line }
+import ./matchday { Score }
+import ./reading { choose_line, chosen_tags, dates_listed, match_address }
 
 with test_tabs
 
@@ -83,6 +84,43 @@ test "a condition that the search added darkens the wall too, and a cell tells o
     == all_games().count(game => game.team == :lythmoor and game.is_home)
   expect tab.attribute(css(".wall .lit-ending"), "data-tip")
     == "2 Jan 2027: 0–1 defeat to Glasshaven at Tannery Row"
+}
+
+test "the match is lit in its place like any other, and marked until full time" {
+  tab = open_tab(match_address(:glasshaven, :in_play(Score {})))
+  tab.press("h")
+  choose_line(
+    tab,
+    "If it stays 1–0, Glasshaven will have won their last 7 matches, their joint-longest such run since 21 December 2013.",
+  )
+  expect chosen_tags(tab) == ["2 hedges"] and tab.count(css(".wall .lit-proof")) == 7
+  cell = css(".wall .lit-proof.in-play")
+  expect (tab.attribute(cell, "style") else "").contains("16 / 40;")
+  expect tab.attribute(cell, "data-tip")
+    == "16 Jan 2027: In play, 1–0 against Elmsworth at Lantern Field"
+  expect tab.texts(css("figcaption .in-play")) == ["In play"]
+  tab.click("Last to equal it 7 matches")
+  expect dates_listed(tab).last() == "1 Nov 2014"
+
+  tab.click("Full time")
+  expect tab.count(css("figure .in-play")) == 0 and tab.count(css(".wall i")) == 874
+  expect tab.count(
+    css(".lit-proof[data-tip='16 Jan 2027: 1–0 win over Elmsworth at Lantern Field']")
+  ) == 1
+  tab.click("Clear opponent")
+  expect tab.count(css(".wall i")) == 873
+}
+
+test "a settled streak has the match in play too, and stays chosen through a goal" {
+  tab = open_tab(match_address(:glasshaven, :in_play(Score { home: 1 })))
+  line = "Glasshaven have now scored in their last 24 matches at home against Elmsworth, their longest such run on record."
+  choose_line(tab, line)
+  for key in ["a", "a", "h"] {
+    expect chosen_tags(tab) == ["2 hedges", "Outright record"]
+    expect tab.count(css(".wall .lit-proof")) == 24 and tab.count(css(".wall .in-play")) == 1
+    tab.press(key)
+    expect tab.texts(css("blockquote")) == [line]
+  }
 }
 
 // For test/colors.py, this saves a picture with a line chosen, and says where each cell and swatch
