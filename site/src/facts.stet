@@ -1,4 +1,5 @@
 // A fact is a finding together with the games that it's true of.
+import ./feats { cannot_be_undone }
 import ./findings { Finding, Topic, find, is_true_of }
 import ./league { Game }
 import ./marks { Mark, is_mark }
@@ -127,6 +128,10 @@ pub fn Fact.is_in_play(self) -> Bool { @latest_game().is_in_play }
 
 // It counts a match in play, and is only sure to be true if the score stays as it is.
 pub fn Fact.is_provisional(self) -> Bool {
+  spec is_settled =
+    @finding.topic is :streak(said) | :first(said) and cannot_be_undone(said, @latest_game())
+  claim result == (@latest_game().is_in_play and not is_settled)
+
   if not @is_in_play() { return false }
   :streak(feat) | :first(feat) = @finding.topic else return true
   not feat.is_settled_in(@latest_game())

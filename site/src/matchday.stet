@@ -34,6 +34,13 @@ pub type Call = kick_off | goal(End) | take_back(End) | full_time | resume
 pub fn Match.after(self, call: Call) -> Match {
   claim result.fixture == @fixture
 
+  // No call loses the score. Only a goal in play changes it, and then by one, for that side alone.
+  claim if @score() is some(was) {
+    result.score() is some(now)
+      and now.home - was.home == goals_called(self, call, :home, was.home)
+      and now.away - was.away == goals_called(self, call, :away, was.away)
+  }
+
   stage: Stage = match (@stage, call) {
     (:before_kick_off, :kick_off) => :in_play(Score {})
     (:in_play(score), :goal(end)) => :in_play(score.changed(end, 1) else score)
@@ -44,6 +51,11 @@ pub fn Match.after(self, call: Call) -> Match {
   }
 
   Match { ..self, stage }
+}
+
+spec fn goals_called(followed: Match, call: Call, end: End, goals: Int) -> Int {
+  if followed.stage is not :in_play(_) { return 0 }
+  Int(call == :goal(end) and goals < 30) - Int(call == :take_back(end) and goals > 0)
 }
 
 fn Score.changed(self, end: End, goals: Int) -> Score? {

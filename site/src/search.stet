@@ -95,7 +95,15 @@ pub fn search_match(all: [Game], odds: Odds, fixture: Fixture) -> Ranking {
   claim puts_home_first(result.facts, fixture)
 
   var found = List<Fact>()
-  for scope in scopes_for(fixture) { found.append(match_news_in(all, odds, scope)) }
+  scopes = scopes_for(fixture)
+  for at, scope in scopes {
+    invariant every fact: Fact {
+      found.has(fact) == (scopes[..at].has(fact.scope) and is_match_news(fact, all, odds))
+    }
+
+    found.append(match_news_in(all, odds, scope))
+  }
+
   found.sort_by(fact => (-fact.score(), fact.scope.team != fixture.home))
   Ranking { facts: found }
 }

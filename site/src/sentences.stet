@@ -57,11 +57,10 @@ pub fn sentence(fact: Fact) -> List<Part> {
     result.has(:opening_run(count)) == (fact.opening_run()?.size == count)
   }
 
-  claim every home: u8 {
-    every away: u8 {
-      result.has(:if_it_stays(home, away))
-        == (fact.is_provisional() and fact.latest_game().home_first() == (home, away))
-    }
+  spec score = fact.latest_game().home_first()
+  claim result.has(:if_it_stays(score.0, score.1)) == fact.is_provisional()
+  claim every part in result {
+    if part is :if_it_stays(home, away) { (home, away) == score }
   }
 
   claim result.count(part => part.is_hedge()) == fact.hedges()
@@ -73,6 +72,18 @@ pub fn sentence(fact: Fact) -> List<Part> {
 
 // The team, and whatever leads up to it while the match is in play.
 fn subject(fact: Fact) -> List<Part> {
+  claim every part: Part {
+    if part is not :words(_) {
+      result.has(part)
+        == (part == :team(fact.scope.team)
+          or (part is :if_it_stays(at_home, visiting)
+            and fact.is_provisional()
+            and fact.latest_game().home_first() == (at_home, visiting)))
+    }
+  }
+
+  claim result.count(part => part.is_hedge()) == Int(fact.is_provisional())
+
   (home, away) = fact.latest_game().home_first()
   hedge: List<Part> = if fact.is_provisional() {
     [:if_it_stays(home, away), :words(", ")]
