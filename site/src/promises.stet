@@ -231,8 +231,6 @@ pub proof fn a_line_in_play_is_true_at_full_time(fact: Fact, ended: [Game]) {
   require sentence(fact) returns _
   claim is_true_of(fact.finding, ended)
 
-  spec (now, end) = (fact.latest_game(), ended[ended.size - 1])
-  prove not fact.is_provisional() or (end.scored, end.conceded) == (now.scored, now.conceded)
   the_same_marks(fact.finding.topic.contest(), fact.games, ended)
 }
 
@@ -260,7 +258,6 @@ pub proof fn full_time_only_takes_away_the_hedge(fact: Fact, later: Fact) {
   claim later.opening_run() == fact.opening_run() and later.honor() == fact.honor()
 
   a_line_in_play_is_true_at_full_time(fact, later.games)
-  prove find(fact.finding.topic, later.games) == fact.finding
 }
 
 // From kick-off, no line stops short of the match, has it at another score or stage, or is about a
