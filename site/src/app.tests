@@ -1,9 +1,11 @@
 import test_tabs { css, open_tab, wait }
-import ./fact_checker { check_sentence, hedges_heard }
-import ./history { all_games }
+import ./fact_checker { check_line_in_play, check_sentence, hedges_heard }
+import ./history { all_games, next_fixtures }
+import ./matchday { Match, Score }
 import ./rarity { Odds }
+import ./reading { lines_listed, match_address }
 import ./scope { Seasons, Selection }
-import ./search { search }
+import ./search { search, search_match }
 import ./sentences { say }
 
 with test_tabs
@@ -100,6 +102,25 @@ test "the page lists the best 25 facts for the selection in its address, in orde
   expect tab.texts(css(".fact .sentence")) == ranking.shortlist(none, 25).map(say)
   tab.click("Firsts")
   expect tab.texts(css(".fact .sentence")) == ranking.shortlist(:first, 25).map(say)
+}
+
+test "and for the match in its address, with every hedge underlined" {
+  set_time_limit(120s)
+  finished = all_games()
+  tab = open_tab("/")
+  for fixture in next_fixtures() {
+    open = Match { fixture, stage: :in_play(Score { home: 3, away: 1 }) }
+    all = open.added_to(finished)
+    ranking = search_match(all, Odds(finished), fixture)
+    tab.visit(match_address(fixture.home, open.stage))
+    lines = lines_listed(tab)
+    expect lines.size >= 5 and lines == ranking.shortlist(none, 25).map(say)
+    expect tab.count(css(".fact .hedge")) == lines.sum(line => hedges_heard(line))
+    for line in lines { check_line_in_play(line, all) }
+    tab.click("Streaks")
+    expect lines_listed(tab) == ranking.shortlist(:streak, 25).map(say)
+    tab.click("All")
+  }
 }
 
 test "the chosen sentence stays while it's listed, and otherwise the best stands in" {
