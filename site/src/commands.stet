@@ -31,7 +31,7 @@ pub fn press(key: KeyEvent) {
   match order {
     :next => move_by(1)
     :previous => move_by(-1)
-    :pin => if desk.chosen is some(fact) { cue_sheet.toggle_cue(say(fact)) }
+    :pin => if desk.chosen is some(fact) { cue_sheet.toggle_cue(fact) }
     :copy_line => if desk.chosen is some(fact) { cue_sheet.copy_text(say(fact)) }
     :clear => desk.select(Selection {})
     :score(call) => desk.call(call)

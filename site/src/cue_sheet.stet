@@ -1,29 +1,28 @@
 // The lines that she has put by for the commentator. They're kept in the browser as plain text,
 // which is safe to do because a sentence carries all of its conditions.
 import icons { Icon }
-import json { Json }
 import storage
 import extra/sortable { Sortable }
 import widgets/dialog
 import widgets/toasts
-
-data Cues { lines: List<Text> = [] }
-Cues is Json
+import ./desk
+import ./facts { Fact }
+import ./pins { Cues, PinId, pin_for, pinned_as }
 
 live cues = storage.slot("cue-sheet", Cues {})
-live lines = @cues.value.lines
+live pins = @cues.value.pins()
 
 // This goes by what she can see, since another tab may have saved a change that this one missed.
-pub fn toggle_cue(line: Text) {
-  looks_pinned = @lines.has(line)
-  @cues.change(saved => {
-    if looks_pinned {
-      saved.lines.retain(other => other != line)
-    } else if not saved.lines.has(line) {
-      saved.lines.push(line)
-    }
-  })
+pub fn toggle_cue(fact: Fact) {
+  pin = pin_for(fact, desk.open_match)
+  if pinned_as(@pins, pin) is some(id) {
+    take_off(id)
+  } else {
+    @cues.change(saved => saved = saved.with_pin(pin))
+  }
 }
+
+fn take_off(id: PinId) { @cues.change(saved => saved = saved.without(id)) }
 
 pub action copy_text(text: Text) {
   queue if running
@@ -35,13 +34,15 @@ pub action copy_text(text: Text) {
   }
 }
 
-pub view PinButton(line: Text, label: Str, ...button) {
+pub view PinButton(fact: Fact, label: Str, ...button) {
+  live is_pinned = pinned_as(@pins, pin_for(fact, desk.open_match)) is not none
+
   <button
     class="ghost icon pin"
     aria-label={label}
-    aria-pressed={@lines.has(line)}
-    data-tip={if @lines.has(line) { "Take off the cue sheet" } else { "Pin to the cue sheet" }}
-    on.click={toggle_cue(line)}
+    aria-pressed={@is_pinned}
+    data-tip={if @is_pinned { "Take off the cue sheet" } else { "Pin to the cue sheet" }}
+    on.click={toggle_cue(fact)}
     ...
   >
     <Icon name={icons.pin}/>
@@ -54,7 +55,7 @@ pub view CueSheet() {
   <button aria-label="Cue sheet" on.click={@is_open = true}>
     <Icon name={icons.mic}/>
     <span class="wide-only">"Cue sheet"</span>
-    <span class="badge cue-count">"{@lines.size}"</span>
+    <span class="badge cue-count">"{@pins.size}"</span>
   </button>
   if @is_open {
     <dialog.Sheet
@@ -68,8 +69,8 @@ pub view CueSheet() {
       <footer>
         <button
           class="primary"
-          disabled={@lines.is_empty()}
-          on.click={copy_text(@lines.join("\n"))}
+          disabled={@pins.is_empty()}
+          on.click={copy_text(@pins.map(pin => pin.line).join("\n"))}
         >
           "Copy all"
         </button>
@@ -80,26 +81,30 @@ pub view CueSheet() {
 }
 
 view Lines() {
-  if @lines.is_empty() {
+  if @pins.is_empty() {
     <p class="empty">"Pin a sentence, and it will wait here until it’s needed."</p>
   }
   <Sortable
-    items={@lines}
-    id={line => line}
-    name={line => line}
+    items={@pins}
+    id={pin => pin.id()}
+    name={pin => pin.line}
     label="Running order"
     class="lines"
     on.move={reorder(value)}
   >
-    view row(line) {
-      <div class="cue">{line}</div>
-      <button class="ghost icon" aria-label="Remove: {line}" on.click={toggle_cue(line)}>
+    view row(pin) {
+      <div class="cue">{pin.line}</div>
+      <button class="ghost icon" aria-label="Remove: {pin.line}" on.click={take_off(pin.id())}>
         <Icon name={icons.x}/>
       </button>
     }
   </Sortable>
 }
 
-fn reorder(move: sortable.Move<Text>) {
-  @cues.change(saved => move.apply(edit saved.lines, line => line))
+fn reorder(move: sortable.Move<PinId>) {
+  @cues.change(saved => {
+    var moved = saved.pins()
+    move.apply(edit moved, pin => pin.id())
+    saved = Cues(moved)
+  })
 }

@@ -5,7 +5,7 @@ import ./desk
 import ./facts { Fact, Kind, kind_of }
 import ./matchday { Match }
 import ./scope { Selection }
-import ./sentences { say, sentence }
+import ./sentences { sentence }
 
 const kinds: List<Kind?> = [none, :streak, :record, :first]
 
@@ -58,7 +58,7 @@ view Row(fact: Fact, rank: Int) {
       <Sentence fact={fact}/>
       <Tags fact={fact}/>
     </button>
-    <PinButton line={say(fact)} label="Pin fact {rank}" class="corner"/>
+    <PinButton fact={fact} label="Pin fact {rank}" class="corner"/>
   </li>
 }
 

@@ -1,0 +1,54 @@
+// The lines on the cue sheet, and how they're saved.
+import json { Json }
+import ./facts { Fact, FactId }
+import ./history { Fixture }
+import ./matchday { Match }
+import ./sentences { say }
+
+// Ties a pinned line to the match that it was pinned from, and to what it says of that match.
+pub data Link { fixture: Fixture, fact: FactId }
+pub Link is Json
+
+pub data Pin { line: Text, link: Link? = none }
+
+pub fn pin_for(fact: Fact, open: Match?) -> Pin {
+  line = say(fact)
+  if open is some(known) and known.stage != :before_kick_off {
+    Pin { line, link: Link { fixture: known.fixture, fact: fact.id() } }
+  } else {
+    Pin { line }
+  }
+}
+
+// A linked pin is the same pin however it reads, so two pins may have the same words.
+pub type PinId = plain(Text) | linked(Fixture, FactId)
+
+pub fn Pin.id(self) -> PinId {
+  if @link is some(link) { :linked(link.fixture, link.fact) } else { :plain(@line) }
+}
+
+// The pin that a listed line's button stands for: its own, or else one with the same words.
+pub fn pinned_as(pins: [Pin], listed: Pin) -> PinId? {
+  if pins.any(pin => pin.id() == listed.id()) { return listed.id() }
+  pins.first_where(pin => pin.line == listed.line)?.id()
+}
+
+// Each line's link is at the same place in `links`. They're saved apart so that a page from before
+// there were links, which may still be open in another tab, can read the lines.
+pub data Cues { lines: List<Text> = [], links: List<Link?> = [] }
+pub Cues is Json
+
+pub fn Cues.new(pins: [Pin]) -> Cues {
+  Cues { lines: pins.map(pin => pin.line), links: pins.map(pin => pin.link) }
+}
+
+pub fn Cues.pins(self) -> List<Pin> {
+  List.filled_by(@lines.size, i => Pin { line: @lines[i], link: @links.get(i) else none })
+}
+
+pub fn Cues.with_pin(self, pin: Pin) -> Cues {
+  pins = @pins()
+  if pinned_as(pins, pin) is none { Cues(pins + [pin]) } else { self }
+}
+
+pub fn Cues.without(self, id: PinId) -> Cues { Cues(@pins().filter(pin => pin.id() != id)) }
