@@ -1,4 +1,4 @@
-// The lines that she has put by for the commentator. They're kept in the browser as plain text,
+// The lines that she has put by for the commentator. They're kept in the browser as they last read,
 // which is safe to do because a sentence carries all of its conditions.
 import icons { Icon }
 import storage
@@ -7,10 +7,30 @@ import widgets/dialog
 import widgets/toasts
 import ./desk
 import ./facts { Fact }
-import ./pins { Cues, PinId, pin_for, pinned_as }
+import ./matchday { Match }
+import ./pins { Cues, PinId, kept_up, pin_for, pinned_as }
 
 live cues = storage.slot("cue-sheet", Cues {})
-live pins = @cues.value.pins()
+live pins = kept_up(@cues.value.pins(), desk.followed, desk.games, desk.odds)
+
+var last_followed: Match? = none
+
+// Saves the wording, for when a line can't keep up or its match is dropped. It doesn't restart when
+// the sheet changes, or two tabs at different scores would overwrite each other for ever.
+task save_wording {
+  restart on desk.followed
+
+  // Another tab may have saved other words than those that she was reading here.
+  save_as_in(@last_followed)
+  save_as_in(desk.followed)
+  @last_followed = desk.followed
+}
+
+fn save_as_in(followed: Match?) {
+  (finished, odds, seen) = (desk.games, desk.odds, @cues.value.pins())
+  if kept_up(seen, followed, finished, odds) == seen { return }
+  @cues.change(saved => saved = Cues(kept_up(saved.pins(), followed, finished, odds)))
+}
 
 // This goes by what she can see, since another tab may have saved a change that this one missed.
 pub fn toggle_cue(fact: Fact) {

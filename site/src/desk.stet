@@ -14,7 +14,7 @@ const facts_listed = 25
 
 // These are the finished games, which are all that the charts and the ordinary search ever see.
 pub live games = history.all_games()
-live odds = Odds(@games)
+pub live odds = Odds(@games)
 
 pub live selection = selection_from(name => router.query(name))
 pub live open_match = open_match_from(name => router.query(name))

@@ -59,7 +59,7 @@ test "a match is kept through an ordinary search and a reload, and its button re
   expect tab.texts(css("blockquote")) == ["Aldermouth have {run}"]
   expect chosen_tags(tab) == ["1 hedge", "Outright record"] and notice(tab).is_empty()
   tab.click("Cue sheet")
-  expect tab.texts(css(".cue")) == ["If it stays 1–0, Aldermouth will have {run}"]
+  expect tab.texts(css(".cue")) == ["Aldermouth have {run}"]
   tab.click("Close")
 
   tab.click("Clear opponent")

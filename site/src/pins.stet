@@ -1,8 +1,10 @@
-// The lines on the cue sheet, and how they're saved.
+// The lines on the cue sheet, how they keep up with a match, and how they're saved.
 import json { Json }
-import ./facts { Fact, FactId }
+import ./facts { Fact, FactId, facts_in }
 import ./history { Fixture }
+import ./league { Game }
 import ./matchday { Match }
+import ./rarity { Odds }
 import ./sentences { say }
 
 // Ties a pinned line to the match that it was pinned from, and to what it says of that match.
@@ -31,6 +33,26 @@ pub fn Pin.id(self) -> PinId {
 pub fn pinned_as(pins: [Pin], listed: Pin) -> PinId? {
   if pins.any(pin => pin.id() == listed.id()) { return listed.id() }
   pins.first_where(pin => pin.line == listed.line)?.id()
+}
+
+// The pins as they read while this match is followed.
+pub fn kept_up(pins: [Pin], followed: Match?, finished: [Game], odds: Odds) -> List<Pin> {
+  known = followed else return pins
+  if not pins.any(pin => pin.follows(known)) { return pins }
+  games = known.added_to(finished)
+  pins.map(pin => if pin.follows(known) { pin.reworded(games, odds) } else { pin })
+}
+
+fn Pin.follows(self, followed: Match) -> Bool {
+  @link?.fixture == followed.fixture and followed.stage != :before_kick_off
+}
+
+// This doesn't go by the list, which leaves out facts that are still true.
+fn Pin.reworded(self, games: [Game], odds: Odds) -> Pin {
+  link = @link else return self
+  facts = facts_in(games, link.fact.scope, [link.fact.topic], odds)
+  fact = facts.first() else return self
+  Pin { ..self, line: say(fact) }
 }
 
 // Each line's link is at the same place in `links`. They're saved apart so that a page from before

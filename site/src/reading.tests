@@ -19,10 +19,25 @@ pub fn scoreboard_words(tab: BrowserTab) -> Text {
 
 pub fn lines_listed(tab: BrowserTab) -> List<Text> { tab.texts(css(".fact .sentence")) }
 
-pub fn choose_line(tab: BrowserTab, line: Str) {
-  at = tab.texts(css(".fact .sentence")).find_where(text => text == line)
-    else panic("this isn't listed: {line}")
-  tab.click(css("#fact-{at + 1}"))
+fn rank_of(tab: BrowserTab, line: Str) -> Int {
+  1 + (lines_listed(tab).find_where(text => text == line) else panic("this isn't listed: {line}"))
+}
+
+pub fn choose_line(tab: BrowserTab, line: Str) { tab.click(css("#fact-{rank_of(tab, line)}")) }
+
+pub fn press_pin(tab: BrowserTab, line: Str) { tab.click("Pin fact {rank_of(tab, line)}") }
+
+// The listed lines whose pins are pressed.
+pub fn lines_pressed(tab: BrowserTab) -> List<Text> {
+  tab.texts(css("li:has(.pin[aria-pressed=true]) .sentence"))
+}
+
+// Opens the cue sheet, reads it, and closes it again.
+pub fn lines_cued(tab: BrowserTab) -> List<Text> {
+  tab.click("Cue sheet")
+  lines = tab.texts(css(".cue"))
+  tab.click("Close")
+  lines
 }
 
 // The chosen line's count of hedges, and then its label if it has one.
