@@ -84,11 +84,23 @@ view MatchHelp() {
     "From kick-off the match counts as both clubs’ latest, with no crowd, and the evidence marks it "
     "“In play” until full time. A line that begins “If it stays” is true if the match ends at that "
     "score, home side first. Any other is settled, and no further goal can undo it. A chosen line "
-    "stays chosen while it’s listed, and a pinned line stays as it was saved."
+    "stays chosen while it’s listed."
   </p>
   <p>
     "Change the selection, or click the fixture again, for the ordinary search. That and the charts "
     "leave the match out, even at full time. The fixture’s button shows the score and reopens the "
     "match, and opening another fixture drops it. Reloading keeps the match, and Back undoes a step."
+  </p>
+  <h3>"Pinned lines and the score"</h3>
+  <p>
+    "A line that you pin from the match after kick-off keeps up with it. “If it stays” names the new "
+    "score, and at full time the line takes its full-time wording. If the score makes it untrue, it "
+    "keeps its last wording and is marked “Out of date” until it holds again. “Copy all” copies "
+    "every line as it now reads, without that mark."
+  </p>
+  <p>
+    "Those lines go by the match that you’re following, even in the ordinary search. Once you open "
+    "another fixture, they stay as they last read. Any other pinned line stays as it was saved, and "
+    "only you add a line, take one off or change their order."
   </p>
 }

@@ -24,7 +24,7 @@ test "the help lists the keys" {
   tab = open_tab("/")
   tab.press("?")
   expect tab.is_visible("Next sentence") and tab.is_visible("Take back an away goal")
-  expect tab.is_visible("Following a match")
+  expect tab.is_visible("Following a match") and tab.is_visible("Pinned lines and the score")
   tab.click("Close")
   expect not tab.is_visible("Next sentence")
 }

@@ -113,7 +113,12 @@ view Lines() {
     on.move={reorder(value)}
   >
     view row(pin) {
-      <div class="cue">{pin.line}</div>
+      <div class="entry" class.out-of-date={pin.is_out_of_date()}>
+        <div class="cue">{pin.line}</div>
+        if pin.is_out_of_date() {
+          <small>"Out of date: it doesn’t hold at the latest score."</small>
+        }
+      </div>
       <button class="ghost icon" aria-label="Remove: {pin.line}" on.click={take_off(pin.id())}>
         <Icon name={icons.x}/>
       </button>

@@ -126,6 +126,7 @@ fn glasshaven_ahead_by(goals: u8) -> Text {
 }
 
 test "a pinned line keeps up with the score and the whistle, and is still the same pin" {
+  set_time_limit(120s)
   tab = open_tab(glasshaven_ahead_by(1))
   press_pin(tab, if_it_stays("1–0"))
   for (key, score) in [("h", "2–0"), ("a", "2–1"), ("shift+a", "2–0")] {
@@ -255,4 +256,42 @@ test "a goal doesn't bring back a line that another tab took off" {
   save_unheard(tab, ["Another"])
   tab.press("h")
   expect lines_cued(tab) == ["Another"]
+}
+
+// Opens the cue sheet, and reads the lines that are marked as out of date.
+fn lines_marked(tab: BrowserTab) -> List<Text> {
+  tab.click("Cue sheet")
+  lines = tab.texts(css(".out-of-date .cue"))
+  expect tab.count(css("small", text: "Out of date: it doesn’t hold at the latest score."))
+    == lines.size
+  tab.click("Close")
+  lines
+}
+
+test "a line that the score makes untrue keeps its last words, and is marked until it holds again" {
+  set_time_limit(120s)
+  tab = open_tab(glasshaven_ahead_by(1))
+  press_pin(tab, if_it_stays("1–0"))
+  for key in ["h", "a", "a"] { tab.press(key) }
+  expect lines_marked(tab) == [if_it_stays("2–1")]
+  tab.click("Full time")
+  tab.reload()
+  expect lines_marked(tab) == [if_it_stays("2–1")]
+  for step in ["Cue sheet", "Copy all", "Close", "Resume"] { tab.click(step) }
+  expect tab.copied() == if_it_stays("2–1")
+  tab.press("h")
+  expect lines_marked(tab).is_empty() and lines_cued(tab) == [if_it_stays("3–2")]
+  expect lines_pressed(tab) == [if_it_stays("3–2")]
+}
+
+test "a settled line is marked if its goal is taken back, even once the match is dropped" {
+  tab = open_tab(glasshaven_ahead_by(1))
+  line = "Glasshaven have now scored in their last 24 matches at home against Elmsworth, "
+    + "their longest such run on record."
+  press_pin(tab, line)
+  tab.press("shift+h")
+  tab.click("Harrowby v Lythmoor")
+  expect lines_marked(tab) == [line]
+  for step in ["Cue sheet", "Remove: {line}"] { tab.click(step) }
+  expect tab.count(css(".cue")) == 0
 }

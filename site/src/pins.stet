@@ -8,7 +8,12 @@ import ./rarity { Odds }
 import ./sentences { say }
 
 // Ties a pinned line to the match that it was pinned from, and to what it says of that match.
-pub data Link { fixture: Fixture, fact: FactId }
+pub data Link {
+  fixture: Fixture,
+  fact: FactId,
+  is_out_of_date: Bool = false,  // The fact doesn't hold at the latest score.
+}
+
 pub Link is Json
 
 pub data Pin { line: Text, link: Link? = none }
@@ -51,9 +56,13 @@ fn Pin.follows(self, followed: Match) -> Bool {
 fn Pin.reworded(self, games: [Game], odds: Odds) -> Pin {
   link = @link else return self
   facts = facts_in(games, link.fact.scope, [link.fact.topic], odds)
-  fact = facts.first() else return self
-  Pin { ..self, line: say(fact) }
+  Pin {
+    line: facts.first().map(say) else @line,
+    link: Link { ..link, is_out_of_date: facts.is_empty() },
+  }
 }
+
+pub fn Pin.is_out_of_date(self) -> Bool { @link?.is_out_of_date == true }
 
 // Each line's link is at the same place in `links`. They're saved apart so that a page from before
 // there were links, which may still be open in another tab, can read the lines.
