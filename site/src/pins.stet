@@ -19,6 +19,12 @@ pub Link is Json
 pub data Pin { line: Text, link: Link? = none }
 
 pub fn pin_for(fact: Fact, open: Match?) -> Pin {
+  claim result.line == say(fact)
+  claim (result.link is none) == (open?.score() is none)
+  claim if result.link is some(link) {
+    link.fixture == open?.fixture and link.fact == fact.id() and not link.is_out_of_date
+  }
+
   line = say(fact)
   if open is some(known) and known.stage != :before_kick_off {
     Pin { line, link: Link { fixture: known.fixture, fact: fact.id() } }
@@ -42,10 +48,36 @@ pub fn pinned_as(pins: [Pin], listed: Pin) -> PinId? {
 
 // The pins as they read while this match is followed.
 pub fn kept_up(pins: [Pin], followed: Match?, finished: [Game], odds: Odds) -> List<Pin> {
+  // No score adds a pin, takes one off, or moves one.
+  claim result.size == pins.size and every at in 0..pins.size { result[at].id() == pins[at].id() }
+
+  // Only a line from this match changes, and only from kick-off.
+  claim every at in 0..pins.size {
+    if followed is some(now) and now.score() is not none and pins[at].link?.fixture == now.fixture {
+      is_kept_up(pins[at], result[at], now.added_to(finished), odds)
+    } else {
+      result[at] == pins[at]
+    }
+  }
+
   known = followed else return pins
   if not pins.any(pin => pin.follows(known)) { return pins }
   games = known.added_to(finished)
   pins.map(pin => if pin.follows(known) { pin.reworded(games, odds) } else { pin })
+}
+
+// If the pin's fact is true of these games, it reads as that fact's sentence. If not, it keeps its
+// words and is marked.
+pub spec fn is_kept_up(was: Pin, now: Pin, games: [Game], odds: Odds) -> Bool {
+  if now.is_out_of_date() {
+    now.line == was.line and every fact: Fact { not is_about(was, fact, games, odds) }
+  } else {
+    any fact: Fact { is_about(was, fact, games, odds) and now.line == say(fact) }
+  }
+}
+
+spec fn is_about(pin: Pin, fact: Fact, games: [Game], odds: Odds) -> Bool {
+  pin.link?.fact == fact.id() and fact.is_drawn_from(games) and fact.is_rated_by(odds)
 }
 
 fn Pin.follows(self, followed: Match) -> Bool {
@@ -54,6 +86,8 @@ fn Pin.follows(self, followed: Match) -> Bool {
 
 // This doesn't go by the list, which leaves out facts that are still true.
 fn Pin.reworded(self, games: [Game], odds: Odds) -> Pin {
+  claim result.id() == @id() and if @link is not none { is_kept_up(self, result, games, odds) }
+
   link = @link else return self
   facts = facts_in(games, link.fact.scope, [link.fact.topic], odds)
   Pin {
@@ -70,16 +104,31 @@ pub data Cues { lines: List<Text> = [], links: List<Link?> = [] }
 pub Cues is Json
 
 pub fn Cues.new(pins: [Pin]) -> Cues {
+  claim result.pins() == pins
+
   Cues { lines: pins.map(pin => pin.line), links: pins.map(pin => pin.link) }
 }
 
 pub fn Cues.pins(self) -> List<Pin> {
+  // A sheet from before there were links has every line as it was, and none of them is linked.
+  claim result.size == @lines.size and every at in 0..@lines.size { result[at].line == @lines[at] }
+  claim if @links.is_empty() {
+    every pin in result { pin.link is none }
+  }
+
   List.filled_by(@lines.size, i => Pin { line: @lines[i], link: @links.get(i) else none })
 }
 
 pub fn Cues.with_pin(self, pin: Pin) -> Cues {
+  spec is_there = any other in @pins() { other.id() == pin.id() or other.line == pin.line }
+  claim result.pins() == (if is_there { @pins() } else { @pins() + [pin] })
+
   pins = @pins()
   if pinned_as(pins, pin) is none { Cues(pins + [pin]) } else { self }
 }
 
-pub fn Cues.without(self, id: PinId) -> Cues { Cues(@pins().filter(pin => pin.id() != id)) }
+pub fn Cues.without(self, id: PinId) -> Cues {
+  claim result.pins() == @pins().filter(pin => pin.id() != id)
+
+  Cues(@pins().filter(pin => pin.id() != id))
+}

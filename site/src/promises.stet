@@ -7,10 +7,11 @@ import ./findings { Finding, find, is_true_of }
 import ./league { Game }
 import ./marks { Contest, Mark, is_mark, is_run, is_single }
 import ./matchday { Match }
+import ./pins { Pin, kept_up, pin_for, pinned_as }
 import ./rarity { Odds }
 import ./scope { Selection, has_no_earlier_match, is_tried }
 import ./search { Ranking, is_of_kind, search, search_match }
-import ./sentences { sentence }
+import ./sentences { say, sentence }
 
 spec fn all_have(feat: Feat, games: [Game], from: Int, to: Int) -> Bool {
   0 <= from < to <= games.size and every i in from..to { feat.holds(games[i]) }
@@ -268,4 +269,23 @@ pub proof fn every_line_counts_the_match(finished: [Game], odds: Odds, open: Mat
   claim open.score() is some(score) and fact.last_game().home_first() == (score.home, score.away)
   claim fact.last_game() == fact.latest_game() and fact.is_in_play() == (open.stage is :in_play(_))
   claim fact.finding.topic.contest() != :single(:crowd)
+}
+
+// The cue sheet never disagrees with the list. Wherever the score has gone since a line was pinned,
+// if the match's search has that fact, the pin has its words and no mark, and its button finds it.
+pub proof fn a_pin_reads_as_its_listed_line(
+  pins: [Pin],
+  at: Size,
+  finished: [Game],
+  odds: Odds,
+  open: Match,
+  fact: Fact,
+) {
+  require open.stage != :before_kick_off and at < pins.size
+  require search_match(open.added_to(finished), odds, open.fixture).facts.has(fact)
+  require pins[at].id() == pin_for(fact, open).id()
+
+  spec sheet = kept_up(pins, open, finished, odds)
+  claim sheet[at].line == say(fact) and not sheet[at].is_out_of_date()
+  claim pinned_as(sheet, pin_for(fact, open)) == sheet[at].id()
 }
