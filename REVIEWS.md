@@ -1,0 +1,33 @@
+# Reviews
+
+## 9 January 2027, at 6053aad
+
+**No bug found.** I tried the built page in Chromium, against a model of the rules that I wrote separately.
+
+- 435 random selections and scores, with extra weight on the grounds that opened or closed. Some 9,500
+  listed lines and their labels, the wall and table of 757 of them, and the legend all matched the model.
+- Some 3,000 random steps of goals, whistles, pins, Back, Forward, reloads and changes of fixture. The cue
+  sheet matched the model's wording, marks and order. One run lost a click, and so did three when I logged
+  them: my script had left the cue sheet open, since Escape closes a tooltip first.
+- A sheet saved by the previous build, with that build still open in another tab. Three tabs at once. Full
+  storage, which warns. Double clicks, Caps Lock, 335 quick key presses, reordering by keyboard, 30–30 on a
+  phone, and nonsensical addresses.
+
+**For the owner to decide.** README.md allows each of these, but they could hurt her. The worst is first.
+
+1. **"Copy all" gives a false line with no warning.** In Inchbarrow v Dunmarrow at 0–3, pin "This is the
+   first time Dunmarrow have scored three or more since 29 August 2026 …". Press Shift+A and "Full time".
+   The match ended 0–2, and the sheet marks the line "Out of date", but it's copied as plain fact.
+2. **A line from before kick-off is never marked.** Before Glasshaven v Elmsworth, pin "Glasshaven have won
+   their last 6 matches …", and end the match 0–1. The line is now false, but it looks as sound as those
+   that keep up. The ticket asks that it stay as it was saved, and says nothing of a mark.
+3. **A tab at an old score can take away the mark.** Open Glasshaven v Elmsworth at 1–0 in two tabs, and pin
+   "If it stays 1–0, Elmsworth will have lost their last 11 …". End the match 1–1 in the first. A third tab
+   with no match shows "Out of date", until the second is reloaded. Then it shows the line with no mark.
+4. **One stray click drops the score.** At 2–0 in that match, click Harrowby v Lythmoor, and then Glasshaven
+   v Elmsworth again. It's before kick-off, with no warning, and only Back recovers the score.
+5. **A record that's equaled can hide one that's broken.** In that match at 0–5, both "All" and "Records"
+   have "Elmsworth’s joint-biggest margin of victory on record". Neither has their biggest margin or highest
+   score against Glasshaven, which are outright records. They count as repeats, though the list has room.
+6. **"Equals record" may not.** For Harrowby against Glasshaven, the "joint-longest run of matches unbeaten
+   … on record is 8". The run that it equals opens the data, and is "at least 8", which only the evidence says.
