@@ -31,3 +31,40 @@
    score against Glasshaven, which are outright records. They count as repeats, though the list has room.
 6. **"Equals record" may not.** For Harrowby against Glasshaven, the "joint-longest run of matches unbeaten
    … on record is 8". The run that it equals opens the data, and is "at least 8", which only the evidence says.
+
+## 9 January 2027, again, at 7ca9086
+
+**No bug found.** The review above checked the sentences and the pins, so I tried the charts, the controls
+and the browser around them, on the built page in Chromium.
+
+- 500 random steps by mouse and keys. After each, every bar, share, season and ground's tally matched a
+  recount of the walls, and the list, evidence and controls matched a fresh load of the same address.
+- 462 fixtures, scores and stages at 1280 by 720, where the best two lines always fit. I also read 82 shapes
+  of sentence, taken from 70 selections, for what a listener would take them to mean.
+- Each season's column at four widths, drags that end off the chart, the slider with Back, touch on a phone,
+  tooltips over other controls, and sorting the table. The goal keys from each stop of Tab, and with Ctrl,
+  Alt or Meta. Four quick goals, then a reload and Back.
+- A sheet of 15 lines, dragged to its end and dropped outside, and double clicks on a line's Remove. Coming
+  back from another page after a second tab had pinned a line. Three far-off time zones and languages.
+
+**For the owner to decide.** No rule forbids these, but they could hurt her. The worst is first, and the six
+above are still open.
+
+1. **A goal that's keyed while the cue sheet is open is ignored, with no warning.** In Glasshaven v Elmsworth
+   at 1–0, pin "If it stays 1–0, Elmsworth will have lost their last 11 …", open the sheet and press h. The
+   score and the line stay at 1–0, and the sheet covers the scoreboard. So she can't watch her lines keep up,
+   and neither Help nor README.md says to close the sheet first.
+2. **"Copied" covers the cue sheet's "Close".** At 1280 by 720, pin the first five lines of the opening page,
+   open the sheet, and click "Copy all" and then "Close". The click lands on the notice, which was still there
+   12 seconds later with the pointer on it. Escape closes the sheet.
+3. **A line can keep up until it says nothing.** In Inchbarrow v Dunmarrow at 0–5, pin "… Inchbarrow’s
+   joint-biggest margin of defeat since 5 September 1992", and press h four times. It reads "If it stays 4–5,
+   this will be Inchbarrow’s biggest margin of defeat since 21 November 2026", with no mark. That's true only
+   because it's their first defeat since then.
+4. **In high contrast, no match lights up.** With Chromium emulating forced colors, the wall, the seasons'
+   columns and the clubs' bars are blank. The sentences, the map and the table can still be read.
+5. **A damaged cue sheet opens as empty, with no warning.** I cut the end off its saved text by hand, and
+   found no way that the page itself would. The next pin starts a new sheet, and the old text is kept only
+   under the storage key "cue-sheet.unread".
+
+**Cosmetic.** The evidence panel cuts off 10 of the 15 pixels of its table's scroll bar.
