@@ -295,3 +295,29 @@ test "a settled line is marked if its goal is taken back, even once the match is
   for step in ["Cue sheet", "Remove: {line}"] { tab.click(step) }
   expect tab.count(css(".cue")) == 0
 }
+
+// Opens the cue sheet, presses "Copy all", and gives the lines that were copied.
+fn lines_copied(tab: BrowserTab) -> List<Text> {
+  for step in ["Cue sheet", "Copy all", "Close"] { tab.click(step) }
+  text = tab.copied() else panic("nothing was copied")
+  text.lines().map(line => "{line}")
+}
+
+test "a marked line is copied in its place after a warning, until it holds again" {
+  set_time_limit(120s)
+  tab = open_tab(match_address(:inchbarrow, :in_play(Score { away: 3 })))
+  three = "This is the first time Dunmarrow have scored three or more since 29 August 2026, "
+    + "ending a run of 14 matches without scoring three."
+  lost = "lost against Dunmarrow since 17 February 2018, ending a run of 17 such matches unbeaten."
+  for step in ["Pin fact 1", "Pin fact 2"] { tab.click(step) }
+  tab.press("shift+a")
+  tab.click("Full time")
+  expect lines_copied(tab) == [
+    "OUT OF DATE: {three}",
+    "Inchbarrow’s 0–2 defeat on 16 January 2027 was the first time they had {lost}",
+  ]
+  tab.click("Resume")
+  tab.press("a")
+  expect lines_copied(tab)
+    == [three, "If it stays 0–3, this will be the first time Inchbarrow have {lost}"]
+}
