@@ -96,7 +96,7 @@ view MatchHelp() {
     "A line that you pin from the match after kick-off keeps up with it. “If it stays” names the new "
     "score, and at full time the line takes its full-time wording. If the score makes it untrue, it "
     "keeps its last wording and is marked “Out of date” until it holds again. “Copy all” copies "
-    "every line as it now reads, without that mark."
+    "every line as it now reads, and puts “OUT OF DATE: ” before each one that’s marked."
   </p>
   <p>
     "Those lines go by the match that you’re following, even in the ordinary search. Once you open "

@@ -90,7 +90,7 @@ pub view CueSheet() {
         <button
           class="primary"
           disabled={@pins.is_empty()}
-          on.click={copy_text(@pins.map(pin => pin.line).join("\n"))}
+          on.click={copy_text(@pins.map(pin => pin.as_copied()).join("\n"))}
         >
           "Copy all"
         </button>

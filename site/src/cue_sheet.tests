@@ -283,7 +283,7 @@ test "a line that the score makes untrue keeps its last words, and is marked unt
   tab.reload()
   expect lines_marked(tab) == [if_it_stays("2–1")]
   for step in ["Cue sheet", "Copy all", "Close", "Resume"] { tab.click(step) }
-  expect tab.copied() == if_it_stays("2–1")
+  expect tab.copied() == "OUT OF DATE: {if_it_stays("2–1")}"
   tab.press("h")
   expect lines_marked(tab).is_empty() and lines_cued(tab) == [if_it_stays("3–2")]
   expect lines_pressed(tab) == [if_it_stays("3–2")]

@@ -98,6 +98,11 @@ fn Pin.reworded(self, games: [Game], odds: Odds) -> Pin {
 
 pub fn Pin.is_out_of_date(self) -> Bool { @link?.is_out_of_date == true }
 
+// The sheet's mark doesn't reach the clipboard, so there the words have to carry it.
+pub fn Pin.as_copied(self) -> Text {
+  if @is_out_of_date() { "OUT OF DATE: {@line}" } else { @line }
+}
+
 // Each line's link is at the same place in `links`. They're saved apart so that a page from before
 // there were links, which may still be open in another tab, can read the lines.
 pub data Cues { lines: List<Text> = [], links: List<Link?> = [] }
