@@ -204,11 +204,10 @@ test "a line goes by the match behind an ordinary search, and stays once that's 
 
 test "a line from before kick-off or from the ordinary search stays as it was saved" {
   tab = open_tab(match_address(:glasshaven, :before_kick_off))
-  wins = "Glasshaven have won their last 6 matches, their longest such run since 1 November 2014."
-  press_pin(tab, wins)
+  press_pin(tab, six_wins)
   tab.click("Kick off")
   tab.press("h")
-  expect lines_cued(tab) == [wins] and lines_pressed(tab).is_empty()
+  expect lines_cued(tab) == [six_wins] and lines_pressed(tab).is_empty()
 
   // The ordinary search has the same run, without this match. That's another line.
   press_pin(tab, if_it_stays("1–0"))
@@ -220,7 +219,7 @@ test "a line from before kick-off or from the ordinary search stays as it was sa
   press_pin(tab, defeats)
   tab.click("Glasshaven 1–0 Elmsworth")
   tab.press("h")
-  expect lines_cued(tab) == [wins, if_it_stays("2–0"), defeats]
+  expect lines_cued(tab) == [six_wins, if_it_stays("2–0"), defeats]
 }
 
 test "an old sheet's lines stay as they were, even when a new line comes to read the same" {
@@ -369,4 +368,79 @@ test "whatever is on the sheet, the copy warns of just the lines that it marks" 
   }
 
   expect marked >= 10 and sound >= 10
+}
+
+const six_wins =
+  "Glasshaven have won their last 6 matches, their longest such run since 1 November 2014."
+
+test "a line from before kick-off is marked at full time if it speaks in the present" {
+  set_time_limit(120s)
+  tab = open_tab(match_address(:glasshaven, :before_kick_off))
+  past = "Elmsworth’s 2–0 win over Aldermouth on 2 January 2027 was the first time they had "
+    + "avoided defeat since 21 November 2026, ending a run of 4 defeats."
+  for line in [six_wins, past] { press_pin(tab, line) }
+  tab.click("Kick off")
+  tab.press("a")
+  expect lines_marked(tab).is_empty()
+  tab.click("Full time")
+  expect lines_marked(tab) == [six_wins] and lines_copied(tab) == ["OUT OF DATE: {six_wins}", past]
+  tab.click("Resume")
+  expect lines_marked(tab).is_empty()
+
+  // The run is now 7.
+  for key in ["h", "h"] { tab.press(key) }
+  tab.click("Full time")
+  expect lines_marked(tab) == [six_wins] and lines_cued(tab) == [six_wins, past]
+
+  // Another club's match neither sets a mark nor clears one.
+  for step in ["Harrowby v Lythmoor", "Kick off", "Full time"] { tab.click(step) }
+  tab.reload()
+  expect lines_marked(tab) == [six_wins] and lines_cued(tab) == [six_wins, past]
+
+  // If she returns to its own, the mark stays until kick-off.
+  tab.click("Glasshaven v Elmsworth")
+  expect lines_marked(tab) == [six_wins]
+  tab.click("Kick off")
+  expect lines_marked(tab).is_empty()
+}
+
+const biggest_win = "Elmsworth’s 4–0 win on 13 September 2008 is still their biggest margin of "
+  + "victory against Glasshaven on record."
+
+test "a record from the ordinary search is marked just when the match equals or beats it" {
+  set_time_limit(120s)
+  tab = open_tab("/?team=elmsworth&opponent=glasshaven")
+  defeats = "Elmsworth’s longest run of defeats against Glasshaven on record is 9, "
+    + "from 21 January 1995 to 20 February 1999."
+  winless = "Elmsworth have gone without a win in their last 15 matches at home against Kestrel "
+    + "Bay, their longest such run on record."
+  for line in [biggest_win, defeats] { press_pin(tab, line) }
+  for step in ["Clear opponent", "At home"] { tab.click(step) }
+  press_pin(tab, winless)
+  for step in ["Glasshaven v Elmsworth", "Kick off"] { tab.click(step) }
+  for key in ["a", "a"] { tab.press(key) }
+  for goals in 3..=5 {
+    tab.press("a")
+    tab.click("Full time")
+    expect lines_marked(tab) == (if goals == 3 { [] } else { [biggest_win] })
+    expect lines_cued(tab) == [biggest_win, defeats, winless]
+    tab.click("Resume")
+  }
+}
+
+test "a line that's pinned from the ordinary search after full time is saved with its mark" {
+  tab = open_tab(match_address(:glasshaven, :full_time(Score { away: 4 })))
+  tab.press("x")
+  for step in ["Elmsworth", "Against Glasshaven"] { tab.click(step) }
+  press_pin(tab, biggest_win)
+  expect lines_marked(tab) == [biggest_win] and lines_pressed(tab) == [biggest_win]
+  expect lines_marked(open_tab("/")) == [biggest_win]
+}
+
+test "a line that was saved with only its words is never marked" {
+  tab = open_tab(match_address(:glasshaven, :in_play(Score { away: 1 })))
+  old_sheet = json.fill(`{"lines":[?],"links":[null]}`, six_wins)
+  tab.store(:local, "cue-sheet", old_sheet)
+  tab.click("Full time")
+  expect lines_copied(tab) == [six_wins] and tab.stored(:local, "cue-sheet") == old_sheet
 }
