@@ -1,8 +1,10 @@
 import ./fact_checker { check_line_in_play, check_sentence }
 import ./history { all_games, next_fixtures }
+import ./league { Club }
 import ./matchday { Call, Score, Stage }
-import ./scope { Scope }
+import ./scope { Scope, Seasons, Selection }
 import ./search { search_match }
+import ./sentences { every_topic }
 
 const away_defeats = FactId {
   scope: Scope { team: :elmsworth, venue: :away },
@@ -104,4 +106,46 @@ test "through a match, each pinned line gets past the fact checker or is marked"
   }
 
   expect marked > 0
+}
+
+// All that can be said of a club, with its opponent or without, in spans and at an old ground too.
+fn facts_about(team: Club, opponent: Club, games: [Game], odds: Odds) -> List<Fact> {
+  scopes = [
+    Selection { team },
+    Selection { team, venue: :at(team.ground_in(1987)) },
+    Selection { team, seasons: Seasons { from: 2026 } },
+    Selection { team, seasons: Seasons { to: 2025 } },
+  ].flat_map(selection => selection.scopes())
+  scopes
+    .filter(scope => scope.opponent is none or scope.opponent == opponent)
+    .flat_map(scope => facts_in(games, scope, every_topic, odds))
+}
+
+test "going by its words, a line in the present is marked at full time or is still true" {
+  set_time_limit(120s)
+  fixture = each(next_fixtures())
+  (team, opponent) = each((fixture.home, fixture.away), (fixture.away, fixture.home))
+  finished = all_games().filter(game => game.team == team)
+  odds = Odds(finished)
+  pins = facts_about(team, opponent, finished, odds).map(fact => pin_for(fact, none))
+  for score in [Score {}, Score { home: 4 }, Score { home: 2, away: 9 }] {
+    ended = Match { fixture, stage: :full_time(score) }
+    games = ended.added_to(finished)
+    said_now = Set.of(facts_about(team, opponent, games, odds).map(say))
+    sheet = kept_up(pins, ended, finished, odds)
+    for at, pin in sheet {
+      is_present = pin.line.contains(" have ") or pin.line.contains(" is ")
+      expect pin.line == pins[at].line
+      expect pin.is_out_of_date() == (is_present and not said_now.has(pin.line))
+      if is_present and not pin.is_out_of_date() { check_sentence(pin.line, games) }
+    }
+
+    expect sheet.any(pin => pin.is_out_of_date())
+    expect kept_up(sheet, ended.after(:resume), finished, odds) == pins
+    for other in next_fixtures().filter(it => it != fixture) {
+      for stage in [Stage.in_play(score), Stage.full_time(score)] {
+        expect kept_up(sheet, Match { fixture: other, stage }, finished, odds) == sheet
+      }
+    }
+  }
 }

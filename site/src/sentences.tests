@@ -108,7 +108,7 @@ test "and about short histories, which are full of ties and runs from the start"
   _ = check_every_fact(games, Odds(with_form("WDL")), Selection { team: :corvale })
 }
 
-const every_topic: List<Topic> = Feat.all.flat_map(feat => [
+pub const every_topic: List<Topic> = Feat.all.flat_map(feat => [
   Topic.streak(feat),
   Topic.first(feat),
   Topic.longest(feat),
