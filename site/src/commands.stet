@@ -100,7 +100,14 @@ view MatchHelp() {
   </p>
   <p>
     "Those lines go by the match that you’re following, even in the ordinary search. Once you open "
-    "another fixture, they stay as they last read. Any other pinned line stays as it was saved, and "
-    "only you add a line, take one off or change their order."
+    "another fixture, they stay as they last read. Only you add a line, take one off or change "
+    "their order."
+  </p>
+  <p>
+    "A line from before kick-off or from the ordinary search keeps its words. If it says “have”, "
+    "“is” or “is still”, it’s marked “Out of date” at full time of its club’s match, when that match "
+    "ends it or changes its words. “Resume” clears the mark, and dropping the match doesn’t. A line "
+    "that says “was” or “had” is never marked, and nor is one that you pinned before the page could "
+    "mark such lines."
   </p>
 }

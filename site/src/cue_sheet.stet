@@ -38,7 +38,9 @@ pub fn toggle_cue(fact: Fact) {
   if pinned_as(@pins, pin) is some(id) {
     take_off(id)
   } else {
-    @cues.change(saved => saved = saved.with_pin(pin))
+    // After full time, the ordinary search has lines that are out of date already.
+    checked = kept_up([pin], desk.followed, desk.games, desk.odds)[0]
+    @cues.change(saved => saved = saved.with_pin(checked))
   }
 }
 

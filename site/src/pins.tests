@@ -22,8 +22,9 @@ fn linked(line: Text) -> Pin {
 test "only a line from an open match that has kicked off is linked to it" {
   games = all_games()
   fact = facts_in(games, away_defeats.scope, [away_defeats.topic], Odds(games))[0]
-  expect pin_for(fact, none) == Pin { line: say(fact) }
-  expect pin_for(fact, at_glasshaven(:before_kick_off)) == Pin { line: say(fact) }
+  watched = Pin { line: say(fact), watch: Watch { fact: away_defeats } }
+  expect pin_for(fact, none) == watched
+  expect pin_for(fact, at_glasshaven(:before_kick_off)) == watched
   for stage in [Stage.in_play(Score {}), Stage.full_time(Score {})] {
     expect pin_for(fact, at_glasshaven(stage)) == linked(say(fact))
   }
@@ -49,6 +50,15 @@ test "pins read back as they were saved" (pins: List<Pin>) {
 test "a sheet that was saved before there were links opens as it was" (lines: List<Text>) {
   saved = json.decode<Cues>("\{\"lines\":{json.encode(lines)}}")
   expect saved.pins() == lines.map(line => Pin { line })
+}
+
+test "and so does one that was saved before there were watches" {
+  link = `{"fixture":{"home":"glasshaven","away":"elmsworth"},"fact":{"scope":{"team":"elmsworth",`
+    + `"venue":"away","seasons":{"from":1987,"to":2026}},"topic":{"streak":"lost"}},`
+    + `"is_out_of_date":true}`
+  saved = json.decode<Cues>(`{"lines":["Plain","Marked"],"links":[null,` + link + "]}")
+  expect saved.pins().map(pin => pin.as_copied()) == ["Plain", "OUT OF DATE: Marked"]
+  expect saved.pins().map(pin => pin.id()) == [:plain("Plain"), linked("Marked").id()]
 }
 
 test "a line that's still true keeps up, with its new comparison, though it's no longer news" {
@@ -137,7 +147,10 @@ test "going by its words, a line in the present is marked at full time or is sti
       is_present = pin.line.contains(" have ") or pin.line.contains(" is ")
       expect pin.line == pins[at].line
       expect pin.is_out_of_date() == (is_present and not said_now.has(pin.line))
-      if is_present and not pin.is_out_of_date() { check_sentence(pin.line, games) }
+      if is_present and not pin.is_out_of_date() {
+        // The match's crowd is unknown, so a crowd record is only of the others.
+        check_sentence(pin.line, if pin.line.contains("best-attended") { finished } else { games })
+      }
     }
 
     expect sheet.any(pin => pin.is_out_of_date())

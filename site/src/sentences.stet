@@ -173,7 +173,7 @@ fn streak(fact: Fact, feat: Feat) -> Halves {
 fn have(fact: Fact) -> Str {
   if fact.is_provisional() { return "will have" }
   if fact.is_in_play() { return "have now" }
-  if is_current(fact) and closing_year(fact) is none { "have" } else { "had" }
+  if speaks_in_the_present(fact) { "have" } else { "had" }
 }
 
 // Corvale's 2–1 win over Fennick on 2 January 2027 was the first time they had won at home since
@@ -204,7 +204,7 @@ fn ever(fact: Fact) -> Text {
 fn longest(fact: Fact, feat: Feat) -> Halves {
   (from, to) = (long_date(fact.counted()[0].date), long_date(fact.last_game().date))
   start = words("’s ") + joint(fact) + words("longest run of {wording.run_noun(feat)}")
-  end = words(" {all_time(fact)} {if is_current(fact) { "is" } else { "was" }} ")
+  end = words(" {all_time(fact)} {if speaks_in_the_present(fact) { "is" } else { "was" }} ")
     + at_least(fact)
     + count(fact)
     + words(", from {from} to {to}")
@@ -219,7 +219,7 @@ fn single(fact: Fact, measure: Measure) -> Halves {
     ""
   }
 
-  still_stands = fact.finding.topic is :biggest(_) and is_current(fact)
+  still_stands = speaks_in_the_present(fact)
   link = if fact.last_game().is_in_play {
     "’s "
   } else {
@@ -246,7 +246,12 @@ fn doubt(fact: Fact) -> List<Part> {
   if fact.opening_run() is some(run) { [:words(", "), :opening_run(run.size)] } else { [] }
 }
 
-fn is_current(fact: Fact) -> Bool { fact.scope.seasons.to == current_season }
+// With no match in play, its sentence says "have", "is" or "is still", and not "had" or "was".
+pub fn speaks_in_the_present(fact: Fact) -> Bool {
+  fact.finding.topic is :streak(_) | :longest(_) | :biggest(_)
+    and fact.scope.seasons.to == current_season
+    and closing_year(fact) is none
+}
 
 // When a streak's ground closed, if the selected seasons go past its last.
 fn closing_year(fact: Fact) -> Int? {
