@@ -6,7 +6,7 @@ import ./matchday { Score }
 import ./pins { Pin }
 import ./rarity { Odds }
 import ./search { search_match }
-import ./reading { lines_cued, lines_pressed, match_address, press_pin }
+import ./reading { lines_cued, lines_pressed, match_address, press_pin, scoreboard_words }
 
 with test_tabs
 
@@ -443,4 +443,56 @@ test "a line that was saved with only its words is never marked" {
   tab.store(:local, "cue-sheet", old_sheet)
   tab.click("Full time")
   expect lines_copied(tab) == [six_wins] and tab.stored(:local, "cue-sheet") == old_sheet
+}
+
+// The clubs, score and stage that the open sheet shows.
+fn match_shown(tab: BrowserTab) -> Text { tab.texts(css(".cues .followed > *")).join(", ") }
+
+test "the goal keys work while the sheet is open, and it shows the score as its lines keep up" {
+  set_time_limit(120s)
+  tab = open_tab(glasshaven_ahead_by(1))
+  press_pin(tab, if_it_stays("1–0"))
+  tab.click("Cue sheet")
+  tab.press("h")
+  expect tab.texts(css(".cue")) == [if_it_stays("2–0")]
+  expect match_shown(tab) == "Glasshaven 2–0 Elmsworth, In play"
+  for key in ["a", "a"] { tab.press(key) }
+  expect match_shown(tab) == "Glasshaven 2–2 Elmsworth, In play"
+  expect tab.count(css(".out-of-date")) == 1
+  tab.press("shift+a")
+  expect tab.texts(css(".cue")) == [if_it_stays("2–1")] and tab.count(css(".out-of-date")) == 0
+  tab.click("Close")
+  expect scoreboard_words(tab) == "In play, 2–1"
+  for step in ["Full time", "Cue sheet"] { tab.click(step) }
+  tab.press("h")
+  expect match_shown(tab) == "Glasshaven 2–1 Elmsworth, Full time"
+}
+
+test "the sheet shows a match behind an ordinary search, and none until one has kicked off" {
+  tab = open_tab("/")
+  steps: List<(List<Text>, Text)> = [
+    ([], ""),
+    (["Corvale v Kestrel Bay"], ""),
+    (["Kick off", "Clear opponent"], "Corvale 0–0 Kestrel Bay, In play"),
+  ]
+  for (controls, shown) in steps {
+    for control in controls + ["Cue sheet"] { tab.click(control) }
+    expect match_shown(tab) == shown
+    tab.click("Close")
+  }
+}
+
+test "the score stays in view when a long sheet is scrolled" {
+  tab = open_tab(match_address(:corvale, :in_play(Score { home: 30, away: 30 })))
+  (width, height) = each((1280, 720), (320, 600))
+  tab.resize(width, height)
+  tab.store(:local, "cue-sheet", json.encode(Cues { lines: List.filled_by(40, i => "Line {i}") }))
+  tab.click("Cue sheet")
+  wait(1s)
+  tab.scroll_by(css(".cues"), 0.0, 10_000.0)
+  wait(1s)
+  expect tab.bounding_box(css(".lines li:first-of-type")).y < 0.0
+  box = tab.bounding_box(css(".cues .followed"))
+  expect 0.0 <= box.y and box.y + box.height <= 120.0
+  expect not tab.overflows_horizontally(css(".cues"))
 }
