@@ -21,7 +21,7 @@ view Page() {
       </hgroup>
       <Fixtures/>
       <div class="row tools">
-        <CueSheet/>
+        <CueSheet on.key={commands.press_goal_key(value)}/>
         <button
           class="ghost icon"
           aria-label="Help"

@@ -25,8 +25,15 @@ const commands: List<Command<Order>> = [
 var listener = shortcuts.Listener()
 var is_help_open = false
 
-pub fn press(key: KeyEvent) {
-  order = @listener.press(key, commands) else return
+pub fn press(key: KeyEvent) { obey(key, commands) }
+
+// For the cue sheet, which covers all that the other keys act on.
+pub fn press_goal_key(key: KeyEvent) {
+  obey(key, commands.filter(command => command.id is :score(_)))
+}
+
+fn obey(key: KeyEvent, allowed: [Command<Order>]) {
+  order = @listener.press(key, allowed) else return
   if key.repeat and order is not :next | :previous { return }
   match order {
     :next => move_by(1)
@@ -96,7 +103,8 @@ view MatchHelp() {
     "A line that you pin from the match after kick-off keeps up with it. “If it stays” names the new "
     "score, and at full time the line takes its full-time wording. If the score makes it untrue, it "
     "keeps its last wording and is marked “Out of date” until it holds again. “Copy all” copies "
-    "every line as it now reads, and puts “OUT OF DATE: ” before each one that’s marked."
+    "every line as it now reads, and puts “OUT OF DATE: ” before each one that’s marked. The goal "
+    "keys still work while the cue sheet is open, and it shows the score."
   </p>
   <p>
     "Those lines go by the match that you’re following, even in the ordinary search. Once you open "

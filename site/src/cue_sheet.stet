@@ -71,7 +71,8 @@ pub view PinButton(fact: Fact, label: Str, ...button) {
   </button>
 }
 
-pub view CueSheet() {
+// A key never leaves a dialog, so `on.key` hands on those that are pressed in the open sheet.
+pub view CueSheet(on.key: KeyEvent) {
   var is_open = false
 
   <button aria-label="Cue sheet" on.click={@is_open = true}>
@@ -85,8 +86,12 @@ pub view CueSheet() {
       aria-label="Your cue sheet"
       class="cues"
       on.close={@is_open = false}
+      on.keydown={on.key(event)}
     >
-      <h2>"Cue sheet"</h2>
+      <div class="top">
+        <h2>"Cue sheet"</h2>
+        if desk.followed is some(followed) { <Followed followed={followed}/> }
+      </div>
       <Lines/>
       <footer>
         <button
@@ -100,6 +105,14 @@ pub view CueSheet() {
       </footer>
     </dialog.Sheet>
   }
+}
+
+// The sheet covers the scoreboard.
+view Followed(followed: Match) {
+  <p class="followed" role="status">
+    <b>{followed.title()}</b>
+    <span class.in-play={followed.stage is :in_play(_)}>{followed.stage.title()}</span>
+  </p>
 }
 
 view Lines() {

@@ -364,7 +364,10 @@ test "whatever is on the sheet, the copy warns of just the lines that it marks" 
     }
 
     expect expected.size == drawn.size and tab.copied() == expected.join("\n")
-    wait(6s)  // The notice may be covering the button.
+
+    // The notice may be covering the button, and it stays for as long as the pointer is on it.
+    tab.hover(css(".cues h2"))
+    wait(6s)
   }
 
   expect marked >= 10 and sound >= 10

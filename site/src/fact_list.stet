@@ -40,11 +40,8 @@ pub view FactList() {
 }
 
 view LeftOut(followed: Match) {
-  score = followed.score() else return
-  (home, away) = (followed.fixture.home.title, followed.fixture.away.title)
-
   <p class="left-out-match">
-    "This search leaves this match out: {home} {score.words()} {away} "
+    "This search leaves this match out: {followed.title()} "
     "({followed.stage.title().lower_ascii()})."
   </p>
 }

@@ -14,8 +14,7 @@ pub view Fixtures() {
 view FixtureButton(fixture: Fixture) {
   live is_open = desk.open_match?.fixture == fixture
   live score = desk.match_of(fixture).score()
-  live between = @score?.words() else "v"
-  live name = "{fixture.home.title} {@between} {fixture.away.title}"
+  live name = desk.match_of(fixture).title()
 
   <button
     class="plain fixture"
@@ -25,7 +24,7 @@ view FixtureButton(fixture: Fixture) {
     on.click={if @is_open { desk.select(Selection {}) } else { desk.open(fixture) }}
   >
     <Code club={fixture.home}/>
-    <small class.score={@score is not none}>{@between}</small>
+    <small class.score={@score is not none}>{@score?.words() else "v"}</small>
     <Code club={fixture.away}/>
   </button>
 }

@@ -25,6 +25,11 @@ pub fn Match.score(self) -> Score? {
   }
 }
 
+// This gives "Glasshaven 2–0 Elmsworth", with "v" for the score until kick-off.
+pub fn Match.title(self) -> Text {
+  "{@fixture.home.title} {@score()?.words() else "v"} {@fixture.away.title}"
+}
+
 pub type End = home | away
 
 // What she can tell the scoreboard.
