@@ -1,4 +1,4 @@
-import test_tabs { BrowserTab, css, open_tab }
+import test_tabs { BrowserTab, css, open_tab, role, wait }
 import ./matchday { Score, Stage }
 import ./reading { choose_line, chosen_tags, lines_listed, match_address, scoreboard_words }
 
@@ -110,4 +110,42 @@ test "the score changes no chart, and no line of the ordinary search" {
     expect charts_drawn(followed) == charts_drawn(plain) and notice(followed).size == 1
     expect followed.texts(css(".fact, .evidence")) == plain.texts(css(".fact, .evidence"))
   }
+}
+
+const two_nil = Score { home: 2 }
+
+fn question(tab: BrowserTab) -> List<Text> { tab.texts(css("dialog h2")) }
+
+test "another fixture asks before it drops a score, and Enter or Escape keeps the match" {
+  set_time_limit(120s)
+  tab = open_tab(match_address(:glasshaven, each(Stage.in_play(two_nil), Stage.full_time(two_nil))))
+  for is_open in [true, false] {
+    if not is_open { tab.press("x") }
+    (address, board) = (tab.address(), scoreboard_words(tab))
+    for key in ["enter", "escape"] {
+      // The button's tooltip is up by then, and mustn't take the Escape.
+      tab.hover(role(:button, "Harrowby v Lythmoor"))
+      wait(1s)
+      tab.click(role(:button, "Harrowby v Lythmoor"))
+      wait(1s)
+      expect question(tab) == ["Drop Glasshaven 2–0 Elmsworth?"] and tab.is_focused("Keep it")
+      tab.press(key)
+      expect question(tab).is_empty() and tab.address() == address
+      expect scoreboard_words(tab) == board and tab.texts(css(".fixture .score")) == ["2–0"]
+    }
+  }
+}
+
+test "dropping a match opens the other fixture in one step, and nothing else asks" {
+  tab = open_tab(match_address(:glasshaven, :in_play(two_nil)))
+  for step in ["Harrowby v Lythmoor", "Drop it"] { tab.click(step) }
+  expect scoreboard_words(tab) == "Before kick-off, v" and question(tab).is_empty()
+  expect tab.texts(css(".picked")) == ["Harrowby", "Lythmoor"]
+  tab.back()
+  expect scoreboard_words(tab) == "In play, 2–0"
+  for _ in 0..2 { tab.click("Glasshaven 2–0 Elmsworth") }
+  expect scoreboard_words(tab) == "In play, 2–0" and question(tab).is_empty()
+  tab.visit(match_address(:harrowby, :before_kick_off))
+  tab.click("Corvale v Kestrel Bay")
+  expect tab.texts(css(".picked")) == ["Corvale", "Kestrel Bay"] and question(tab).is_empty()
 }
