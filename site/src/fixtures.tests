@@ -149,3 +149,22 @@ test "dropping a match opens the other fixture in one step, and nothing else ask
   tab.click("Corvale v Kestrel Bay")
   expect tab.texts(css(".picked")) == ["Corvale", "Kestrel Bay"] and question(tab).is_empty()
 }
+
+// This goes by the Tab key, so it also tries any control that's added later.
+test "no one press of a control outside the scoreboard loses the score" {
+  set_time_limit(120s)
+  stage = each(Stage.in_play(two_nil), Stage.full_time(two_nil))
+  tab = open_tab(match_address(:aldermouth, stage))
+  tab.click("Firsts")
+  tab.focus(css(".fixture:first-of-type"))
+  var presses = 0
+  while tab.count(css(".booth :focus")) > 0 {
+    if tab.count(css(".scoreboard :focus")) == 0 { tab.press("enter") }
+    if tab.count(css("dialog")) > 0 { tab.press("escape") }
+    expect tab.address().contains("&match=aldermouth&stage={stage.name}&score=2-0&")
+    tab.press("tab")
+    presses += 1
+  }
+
+  expect presses >= 30
+}
