@@ -1,4 +1,5 @@
 import icons { Icon }
+import widgets/dialog
 import widgets/toasts
 import widgets/tooltips
 import ./club_chart { ClubChart }
@@ -46,6 +47,7 @@ view Page() {
       </div>
     </main>
     <commands.Help/>
+    <dialog.ConfirmDialog/>
     <tooltips.Tooltips/>
     <toasts.ToastList/>
   </div>

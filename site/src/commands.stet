@@ -96,7 +96,8 @@ view MatchHelp() {
   <p>
     "Change the selection, or click the fixture again, for the ordinary search. That and the charts "
     "leave the match out, even at full time. The fixture’s button shows the score and reopens the "
-    "match, and opening another fixture drops it. Reloading keeps the match, and Back undoes a step."
+    "match. Opening another fixture drops it, so after kick-off the page asks first. Reloading keeps "
+    "the match, and Back undoes a step."
   </p>
   <h3>"Pinned lines and the score"</h3>
   <p>

@@ -189,14 +189,14 @@ test "a line goes by the match behind an ordinary search, and stays once that's 
   press_pin(tab, "If it stays 1–0, {first}")
   for key in ["h", "x"] { tab.press(key) }
   expect lines_cued(tab) == ["If it stays 2–0, {first}"]
-  tab.click("Harrowby v Lythmoor")
+  for step in ["Harrowby v Lythmoor", "Drop it"] { tab.click(step) }
   tab.reload()
   expect lines_cued(tab) == ["If it stays 2–0, {first}"]
   tab.click("Kick off")
   expect lines_cued(tab) == ["If it stays 2–0, {first}"]
 
   // It's the same match if she returns to it.
-  tab.click("Corvale v Kestrel Bay")
+  for step in ["Corvale v Kestrel Bay", "Drop it"] { tab.click(step) }
   expect lines_cued(tab) == ["If it stays 2–0, {first}"]
   tab.click("Kick off")
   expect lines_cued(tab) == ["If it stays 0–0, {first}"]
@@ -250,7 +250,7 @@ test "tabs at different scores each word the sheet by their own, and lose none o
   other.press("h")
   expect lines_cued(one) == ["Above", if_it_stays("2–0")]
   expect lines_cued(other) == ["Above", if_it_stays("5–0")]
-  one.click("Harrowby v Lythmoor")
+  for step in ["Harrowby v Lythmoor", "Drop it"] { one.click(step) }
   expect lines_cued(one) == ["Above", if_it_stays("2–0")]
 }
 
@@ -294,7 +294,7 @@ test "a settled line is marked if its goal is taken back, even once the match is
     + "their longest such run on record."
   press_pin(tab, line)
   tab.press("shift+h")
-  tab.click("Harrowby v Lythmoor")
+  for step in ["Harrowby v Lythmoor", "Drop it"] { tab.click(step) }
   expect lines_marked(tab) == [line]
   for step in ["Cue sheet", "Remove: {line}"] { tab.click(step) }
   expect tab.count(css(".cue")) == 0
@@ -396,12 +396,12 @@ test "a line from before kick-off is marked at full time if it speaks in the pre
   expect lines_marked(tab) == [six_wins] and lines_cued(tab) == [six_wins, past]
 
   // Another club's match neither sets a mark nor clears one.
-  for step in ["Harrowby v Lythmoor", "Kick off", "Full time"] { tab.click(step) }
+  for step in ["Harrowby v Lythmoor", "Drop it", "Kick off", "Full time"] { tab.click(step) }
   tab.reload()
   expect lines_marked(tab) == [six_wins] and lines_cued(tab) == [six_wins, past]
 
   // If she returns to its own, the mark stays until kick-off.
-  tab.click("Glasshaven v Elmsworth")
+  for step in ["Glasshaven v Elmsworth", "Drop it"] { tab.click(step) }
   expect lines_marked(tab) == [six_wins]
   tab.click("Kick off")
   expect lines_marked(tab).is_empty()

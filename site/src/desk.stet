@@ -1,6 +1,7 @@
 // The statistician's desk: what she has selected, the match that she's following, the facts that
 // those give, and the one she's reading.
 import router
+import widgets/dialog
 import ./address { address_of, address_with, match_from, open_match_from, selection_from }
 import ./evidence { Exhibit }
 import ./facts { Fact, FactId, Kind }
@@ -55,7 +56,17 @@ pub fn match_of(fixture: Fixture) -> Match {
   if @followed is some(known) and known.fixture == fixture { known } else { Match { fixture } }
 }
 
-pub fn open(fixture: Fixture) {
+// Opening another fixture drops the followed match, and its score with it, so that asks first.
+pub action open(fixture: Fixture) {
+  skip if running
+
+  if @followed is some(known) and known.fixture != fixture {
+    question = "Drop {known.title()}?"
+    if not await dialog.confirm(question, accept: "Drop it", decline: "Keep it", is_destructive: true) {
+      return
+    }
+  }
+
   @chosen_id = none
   router.step(address_with(head_to_head(fixture), match_of(fixture), true))
 }

@@ -1,4 +1,4 @@
-// The next round's matches. One click opens a match.
+// The next round's matches. A click opens a match.
 import ./desk
 import ./history { Fixture, next_fixtures }
 import ./league { Club }

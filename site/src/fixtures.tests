@@ -77,7 +77,7 @@ test "pressing the button again leaves the match going, and opening another drop
   tab.click("Corvale 0–2 Kestrel Bay")
   expect notice(tab) == ["This search leaves this match out: Corvale 0–2 Kestrel Bay (in play)."]
   expect scoreboard_words(tab) == "" and tab.count(css(".picked")) == 0
-  tab.click("Harrowby v Lythmoor")
+  for step in ["Harrowby v Lythmoor", "Drop it"] { tab.click(step) }
   expect scoreboard_words(tab) == "Before kick-off, v" and tab.count(css(".fixture .score")) == 0
   tab.click("Corvale v Kestrel Bay")
   expect scoreboard_words(tab) == "Before kick-off, v"
