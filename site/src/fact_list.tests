@@ -1,5 +1,8 @@
 import test_tabs { css, open_tab }
-import ./reading { choose_line, chosen_tags, dates_listed, group_names }
+import ./matchday { Score }
+import ./reading {
+  choose_line, chosen_tags, dates_listed, group_names, lines_listed, match_address,
+}
 
 with test_tabs
 
@@ -114,4 +117,31 @@ test "an opening run of two casts no doubt on a record, and nor does any on a jo
   expect chosen_tags(tab) == ["2 hedges", "Equals record"]
   expect group_names(tab)
     == ["The run 12 matches", "Just before 1 match", "Last to equal it 12 matches"]
+}
+
+test "a record that's equaled doesn't hide one that's broken" {
+  tab = open_tab(match_address(:glasshaven, :in_play(Score { away: 5 })))
+  equaled = "If it stays 0–5, this will be Elmsworth’s joint-biggest margin of victory on record."
+  broken = "If it stays 0–5, this will be Glasshaven’s biggest margin of defeat against Elmsworth on record."
+  lines = lines_listed(tab)
+  expect lines.size == 18 and lines[6] == equaled and lines[12] == broken
+  choose_line(tab, broken)
+  expect chosen_tags(tab) == ["2 hedges", "Outright record, if it stays"]
+
+  // Elmsworth's biggest margin and highest score against Glasshaven only repeat it.
+  tab.click("Records")
+  expect lines_listed(tab) == [
+    "If it stays 0–5, this will be Elmsworth’s highest score since 26 November 2022.",
+    equaled,
+    broken,
+  ]
+}
+
+test "nor does it hide the same record under one more condition" {
+  lines = lines_listed(open_tab(match_address(:harrowby, :in_play(Score { home: 4, away: 3 }))))
+  expect lines.size == 16
+  expect lines[14..] == [
+    "If it stays 4–3, this will be Harrowby’s joint-highest-scoring match against Lythmoor on record.",
+    "If it stays 4–3, this will be Harrowby’s highest-scoring match at home against Lythmoor on record.",
+  ]
 }
