@@ -10,7 +10,7 @@ import ./matchday { Match }
 import ./pins { Pin, kept_up, pin_for, pinned_as }
 import ./rarity { Odds }
 import ./scope { Selection, has_no_earlier_match, is_tried }
-import ./search { Ranking, is_of_kind, search, search_match }
+import ./search { Ranking, is_of_kind, merit, search, search_match }
 import ./sentences { say, sentence }
 
 spec fn all_have(feat: Feat, games: [Game], from: Int, to: Int) -> Bool {
@@ -157,6 +157,24 @@ spec fn says_as_much(line: Fact, fact: Fact) -> Bool {
         }
       }
     }
+}
+
+// A best that nothing has equaled is only left off the list for want of room, or for a line that
+// says as much and has never been equaled either.
+pub proof fn a_sole_best_never_gives_way_to_a_joint_one(
+  ranking: Ranking,
+  kind: Kind?,
+  limit: Size,
+  fact: Fact,
+) {
+  require ranking.facts.has(fact) and is_of_kind(fact, kind)
+  require fact.honor() is not none and fact.finding.equal is none
+
+  spec listed = ranking.shortlist(kind, limit)
+  spec has_no_room = listed.size == limit and every line in listed { merit(line) >= merit(fact) }
+  claim listed.has(fact) or has_no_room or any line in listed {
+    says_as_much(line, fact) and line.finding.standing() == :record
+  }
 }
 
 // The latest game is always sized up, if it has a size.
