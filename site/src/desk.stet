@@ -62,7 +62,12 @@ pub action open(fixture: Fixture) {
 
   if @followed is some(known) and known.fixture != fixture {
     question = "Drop {known.title()}?"
-    if not await dialog.confirm(question, accept: "Drop it", decline: "Keep it", is_destructive: true) {
+    if not await dialog.confirm(
+      question,
+      accept: "Drop it",
+      decline: "Keep it",
+      is_destructive: true,
+    ) {
       return
     }
   }
