@@ -67,7 +67,8 @@ pub view Help() {
       <p>
         "A hedge is anything underlined: a condition, an “at least”, a “joint”, a “though” or an "
         "“If it stays”. Leave one out on air and the line may be false. Rare feats rank high, and "
-        "each hedge pulls a line down."
+        "each hedge pulls a line down. A line that only repeats a better one is left out, but a "
+        "record that’s equaled never hides one that’s broken."
       </p>
       <p>
         "The Merrow Isle League is made up. “On record” means since its books begin, in 1987/88."

@@ -252,15 +252,17 @@ pub spec fn is_covered(fact: Fact, listed: [Fact]) -> Bool {
     or any better in listed { merit(better) >= merit(fact) and is_repeat(fact, better) }
 }
 
-// A repeat counts no match that the other fact doesn't, and is only a record if the other is. It's
-// the same thing said of the same team, or else the same kind of thing said of just as many
-// matches, and then a run has to follow from the other.
+// A repeat counts no match that the other fact doesn't, is only a record if the other is, and is no
+// sole best if the other is a joint one. It's the same thing said of the same team, or else the
+// same kind of thing said of just as many matches, and then a run has to follow from the other.
 pub spec fn is_repeat(fact: Fact, better: Fact) -> Bool {
   (topic, other) = (fact.finding.topic, better.finding.topic)
   (every game in fact.counted() {
     any theirs in better.counted() { theirs.match_id == game.match_id }
   })
     and (fact.honor() is none or better.honor() is not none)
+    and not (fact.honor() is some(:outright_record | :longest_known | :best_in_span)
+      and better.honor() is some(:equals_record | :joint_best_in_span))
     and ((fact.scope.team == better.scope.team and topic == other)
       or (fact.counted().size == better.counted().size
         and kind_of(topic) == kind_of(other)
@@ -286,7 +288,8 @@ fn repeats(fact: Fact, better: Fact) -> Bool {
   is_reworded = games.size == others.size
     and gist(topic) == gist(better.finding.topic)
     and is_told_by(fact, better)
-  hides_a_record = fact.honor() is not none and better.honor() is none
+  hides_a_record = fact.honor() is not none
+    and (better.honor() is none or (better.is_shared() and not fact.is_shared()))
   (is_same_story or is_reworded)
     and not hides_a_record
     and games.all(game => others.any(other => other.match_id == game.match_id))
