@@ -34,6 +34,8 @@ pub fn pin_for(fact: Fact, open: Match?) -> Pin {
     link.fixture == open?.fixture and link.fact == fact.id() and not link.is_out_of_date
   }
 
+  claim if result.watch is some(watch) { watch.fact == fact.id() and not watch.is_out_of_date }
+
   line = say(fact)
   if open is some(known) and known.stage != :before_kick_off {
     Pin { line, link: Link { fixture: known.fixture, fact: fact.id() } }
