@@ -1,5 +1,8 @@
 # Reviews
 
+Gaps 1, 2, 4 and 5 of the first review have since been mended, and so has gap 1 of the second. The owner has
+decided that the others stay as they are.
+
 ## 9 January 2027, at 6053aad
 
 **No bug found.** I tried the built page in Chromium, against a model of the rules that I wrote separately.

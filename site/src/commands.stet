@@ -106,7 +106,7 @@ view MatchHelp() {
     "score, and at full time the line takes its full-time wording. If the score makes it untrue, it "
     "keeps its last wording and is marked “Out of date” until it holds again. “Copy all” copies "
     "every line as it now reads, and puts “OUT OF DATE: ” before each one that’s marked. The goal "
-    "keys still work while the cue sheet is open, and it shows the score."
+    "keys work while the cue sheet is open, though not while this help is. The sheet shows the score."
   </p>
   <p>
     "Those lines go by the match that you’re following, even in the ordinary search. Once you open "
