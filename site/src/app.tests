@@ -13,7 +13,7 @@ with test_tabs
 test "the page opens with true things to say about the whole league" {
   tab = open_tab("/")
   all = all_games()
-  sentences = tab.texts(css(".fact .sentence"))
+  sentences = lines_listed(tab)
   expect sentences.size == 25
   for text in sentences { check_sentence(text, all) }
   expect sentences[0].starts_with(
@@ -28,13 +28,13 @@ test "each tab lists its own kind of fact" {
     tab.click(label)
     kinds = tab.texts(css(".kind"))
     expect not kinds.is_empty() and kinds.all(it => it == kind)
-    expect tab.texts(css(".fact .sentence")).all(text => text.starts_with("Corvale"))
+    expect lines_listed(tab).all(text => text.starts_with("Corvale"))
   }
 }
 
 test "a fact's tags agree with its sentence" {
   tab = open_tab(each("/?team=elmsworth", "/?team=harrowby"))
-  for i, text in tab.texts(css(".fact .sentence")) {
+  for i, text in lines_listed(tab) {
     hedges = Int(tab.count(css("#fact-{i + 1} .hedge")))
     expect tab.texts(css("#fact-{i + 1} .hedges"))
       == [if hedges == 0 { "No hedging" } else { hedges.with_noun("hedge", "hedges") }]
@@ -84,7 +84,7 @@ test "the rarity meter is full for a 31-match run, and lowest for an old record"
   tab = open_tab("/")
   expect tab.count(css("#fact-1 .rarity .on")) == 5
   tab.visit("/?team=brackwater&venue=kiln_street")
-  at = tab.texts(css(".fact .sentence")).find_where(text => text.contains("is still"))
+  at = lines_listed(tab).find_where(text => text.contains("is still"))
     else panic("an old record is listed")
   expect tab.count(css("#fact-{at + 1} .rarity .on")) == 1
 }
@@ -99,9 +99,9 @@ test "the page lists the best 25 facts for the selection in its address, in orde
   })
 
   tab = open_tab("/?opponent=fennick&venue=away&from=1995&to=2020")
-  expect tab.texts(css(".fact .sentence")) == ranking.shortlist(none, 25).map(say)
+  expect lines_listed(tab) == ranking.shortlist(none, 25).map(say)
   tab.click("Firsts")
-  expect tab.texts(css(".fact .sentence")) == ranking.shortlist(:first, 25).map(say)
+  expect lines_listed(tab) == ranking.shortlist(:first, 25).map(say)
 }
 
 test "and for the match in its address, with every hedge underlined" {
@@ -138,13 +138,13 @@ test "a new selection starts from its best sentence, even if the chosen one is s
   tab.click(css("#fact-5"))
   chosen = tab.texts(css("blockquote"))[0]
   tab.click("Dunmarrow")
-  expect tab.texts(css(".fact .sentence"))[1..].has(chosen)
+  expect lines_listed(tab)[1..].has(chosen)
   expect tab.texts(css(".chosen .rank")) == ["1"]
 }
 
 test "every hedge that's heard is underlined, and each sentence is tagged with its own kind" {
   tab = open_tab("/?team=brackwater&from=2026")
-  sentences = tab.texts(css(".fact .sentence"))
+  sentences = lines_listed(tab)
   expect sentences.any(text => text.contains("at least"))
     and sentences.any(text => text.contains("joint-"))
   for i, text in sentences {

@@ -1,5 +1,6 @@
 import test_tabs { css, open_tab }
 import ./history { all_games }
+import ./reading { lines_listed }
 
 with test_tabs
 
@@ -7,7 +8,7 @@ test "clicking a team and an opponent narrows the facts, and clicking again lets
   tab = open_tab("/")
   tab.click("Corvale")
   tab.click("Against Fennick")
-  sentences = tab.texts(css(".fact .sentence"))
+  sentences = lines_listed(tab)
   expect sentences.size > 3
   expect sentences.all(text => text.starts_with("Corvale") and text.contains("against Fennick"))
   tab.click("Corvale")

@@ -6,13 +6,15 @@ import ./matchday { Score }
 import ./pins { Pin }
 import ./rarity { Odds }
 import ./search { search_match }
-import ./reading { lines_cued, lines_pressed, match_address, press_pin, scoreboard_words }
+import ./reading {
+  lines_cued, lines_listed, lines_pressed, match_address, press_pin, scoreboard_words,
+}
 
 with test_tabs
 
 test "pinned lines outlast the selection and a reload, and are copied in order" {
   tab = open_tab("/")
-  sentences = tab.texts(css(".fact .sentence"))
+  sentences = lines_listed(tab)
   tab.click("Pin fact 3")
   tab.click("Pin fact 1")
   tab.click("Corvale")
@@ -45,7 +47,7 @@ test "two tabs share one sheet" {
 
 test "lines can be dragged into a running order" {
   tab = open_tab("/")
-  sentences = tab.texts(css(".fact .sentence"))
+  sentences = lines_listed(tab)
   for control in ["Pin fact 1", "Pin fact 2", "Cue sheet"] { tab.click(control) }
   wait(1s)
   tab.drag(css(".lines li:first-of-type .cue"), css(".lines li:last-of-type .cue"))
@@ -55,7 +57,7 @@ test "lines can be dragged into a running order" {
 
 test "a line that's pinned or copied keeps every hedge" {
   tab = open_tab("/?team=dunmarrow&opponent=lythmoor&from=2020")
-  sentences = tab.texts(css(".fact .sentence"))
+  sentences = lines_listed(tab)
   for hedge in ["Counting from ", " against ", "at least ", "joint-"] {
     expect sentences.any(text => text.contains(hedge))
   }

@@ -1,12 +1,5 @@
-import ./facts { facts_in }
 import ./findings { Topic }
-import ./rarity { Odds }
-import ./samples { with_form, with_scores }
-import ./scope { Scope }
-
-fn fact_about(topic: Topic, games: [Game]) -> Fact {
-  facts_in(games, Scope { team: :corvale }, [topic], Odds(games))[0]
-}
+import ./samples { fact_about, with_form, with_scores }
 
 fn shown(topic: Topic, form: Str) -> List<Text> { described(fact_about(topic, with_form(form))) }
 

@@ -133,7 +133,7 @@ test "a long sentence leaves room for its matches on a tablet" {
 test "at any size of window, the longest sentence is shown whole with its wall and some matches" {
   set_time_limit(120s)
   tab = open_tab("/?team=harrowby&opponent=mirefield&venue=sedge_meadow&from=1999&to=2009")
-  at = tab.texts(css(".fact .sentence")).find_where(text => text.size >= 250)
+  at = lines_listed(tab).find_where(text => text.size >= 250)
     else panic("a long sentence is listed")
   tab.click(css("#fact-{at + 1}"))
   for width in [320, 390, 800, 801, 844, 1024, 1101, 1366, 1920] {

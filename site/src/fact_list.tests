@@ -47,7 +47,7 @@ test "it's only at least that long if the seasons start after the ground's first
 
 test "the first season by itself isn't called the record" {
   tab = open_tab("/?team=corvale&from=1987&to=1987")
-  expect tab.texts(css(".fact .sentence")).has(
+  expect lines_listed(tab).has(
     "Counting only 1987/88, Corvale’s 6–3 win over Mirefield on 27 February 1988 was their biggest margin of victory in that span."
   )
 }
@@ -61,14 +61,14 @@ test "a streak at a closed ground is in the past, and says when the ground close
   expect chosen_tags(tab) == ["1 hedge", "Outright record"]
   expect tab.texts(css(".chosen .hedge")) == ["at Quayside"]
   tab.visit("/?team=inchbarrow&venue=quayside&to=2008")
-  lines = tab.texts(css(".fact .sentence"))
+  lines = lines_listed(tab)
   expect lines.any(line => line.contains("their last 3 matches at Quayside, their"))
   expect not lines.any(line => line.contains("closed"))
 }
 
 test "a line that says when its ground closed names the opponent first" {
   tab = open_tab("/?team=glasshaven&opponent=fennick&venue=kiln_street")
-  expect tab.texts(css(".fact .sentence")).has(
+  expect lines_listed(tab).has(
     "Glasshaven had won their last 9 matches against Fennick at Kiln Street when it closed in 2001, their longest such run on record."
   )
 }

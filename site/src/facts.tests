@@ -1,12 +1,11 @@
-import ./samples { in_play, with_form }
+import ./samples { corvale, fact_about, in_play, with_form }
 
 fn label(topic: Topic, form: Str, seasons: Seasons) -> Text {
   label_in(with_form(form), topic, seasons: seasons)
 }
 
 fn label_in(games: [Game], topic: Topic, seasons: Seasons = Seasons {}) -> Text {
-  facts = facts_in(games, Scope { team: :corvale, seasons }, [topic], Odds(games))
-  facts[0].label() else ""
+  fact_about(topic, games, scope: Scope { ..corvale, seasons }).label() else ""
 }
 
 // The label over all the seasons, and over a span of them.

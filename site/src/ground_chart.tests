@@ -1,6 +1,7 @@
 import test_tabs { css, open_tab }
 import ./history { all_games }
 import ./league { Ground }
+import ./reading { lines_listed }
 
 with test_tabs
 
@@ -8,7 +9,7 @@ test "picking a ground, or a side, becomes a condition of every sentence" {
   tab = open_tab("/?team=corvale")
   for (control, words) in [("Saltings", " at Saltings"), ("Away", " away from home")] {
     tab.click(control)
-    sentences = tab.texts(css(".fact .sentence"))
+    sentences = lines_listed(tab)
     expect not sentences.is_empty() and sentences.all(text => text.contains(words))
   }
 

@@ -2,9 +2,9 @@ import ./fact_checker { check_line_in_play, check_sentence }
 import ./history { all_games, next_fixtures }
 import ./league { Club }
 import ./matchday { Call, Score, Stage }
+import ./samples { every_topic, fact_about }
 import ./scope { Scope, Seasons, Selection }
 import ./search { search_match }
-import ./sentences { every_topic }
 
 const away_defeats = FactId {
   scope: Scope { team: :elmsworth, venue: :away },
@@ -20,8 +20,7 @@ fn linked(line: Text) -> Pin {
 }
 
 test "only a line from an open match that has kicked off is linked to it" {
-  games = all_games()
-  fact = facts_in(games, away_defeats.scope, [away_defeats.topic], Odds(games))[0]
+  fact = fact_about(away_defeats.topic, all_games(), scope: away_defeats.scope)
   watched = Pin { line: say(fact), watch: Watch { fact: away_defeats } }
   expect pin_for(fact, none) == watched
   expect pin_for(fact, at_glasshaven(:before_kick_off)) == watched

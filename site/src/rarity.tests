@@ -1,6 +1,6 @@
-import ./facts { Fact, facts_in }
+import ./facts { Fact }
 import ./findings { Topic }
-import ./samples { with_form, with_scores }
+import ./samples { corvale, fact_about, with_form, with_scores }
 import ./scope { Venue }
 
 // With the extra game on each side, the home side wins 4 in 8 of these, and the away side 1 in 8.
@@ -9,7 +9,7 @@ fn odds() -> Odds {
 }
 
 fn rated(topic: Topic, games: [Game], venue: Venue = :home) -> Fact {
-  facts_in(games, Scope { team: :corvale, venue }, [topic], odds())[0]
+  fact_about(topic, games, scope: Scope { ..corvale, venue }, odds: odds())
 }
 
 fn played_away(form: Str) -> List<Game> {

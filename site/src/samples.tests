@@ -1,6 +1,20 @@
-// Small hand-made histories for tests.
+// Small hand-made histories for tests, and the facts that they give.
 import time { Date }
+import ./facts { Fact, facts_in }
+import ./feats { Feat, Measure }
+import ./findings { Topic }
 import ./league { Game }
+import ./rarity { Odds }
+import ./scope { Scope }
+
+pub const every_topic: List<Topic> = Feat.all.flat_map(feat => [
+  Topic.streak(feat),
+  Topic.first(feat),
+  Topic.longest(feat),
+]) + Measure.all.flat_map(measure => [Topic.latest(measure), Topic.biggest(measure)])
+
+// The club whose histories these are, with no condition.
+pub const corvale = Scope { team: :corvale }
 
 // Corvale's home games against Fennick, a day apart from 1 January 2000, with these scores.
 pub fn with_scores(scores: [(u8, u8)]) -> List<Game> {
@@ -20,13 +34,18 @@ pub fn with_scores(scores: [(u8, u8)]) -> List<Game> {
   })
 }
 
+// The same from a form guide such as "WWDL", where a win is 1–0, a draw 1–1 and a defeat 0–1.
+pub fn with_form(form: Str) -> List<Game> {
+  with_scores(form.bytes.map(letter => (u8(Int(letter != 'L')), u8(Int(letter != 'W')))))
+}
+
 // The same games, while the last of them is being played.
 pub fn in_play(take games: List<Game>) -> List<Game> {
   if edit games.last() is some(game) { game.is_in_play = true }
   games
 }
 
-// The same from a form guide such as "WWDL", where a win is 1–0, a draw 1–1 and a defeat 0–1.
-pub fn with_form(form: Str) -> List<Game> {
-  with_scores(form.bytes.map(letter => (u8(Int(letter != 'L')), u8(Int(letter != 'W')))))
+// The fact on a topic that holds of these games. Without `odds`, they set their own.
+pub fn fact_about(topic: Topic, games: [Game], scope: Scope = corvale, odds: Odds? = none) -> Fact {
+  facts_in(games, scope, [topic], odds else Odds(games))[0]
 }

@@ -1,5 +1,6 @@
 import test_tabs { BrowserTab, css, open_blank_tab, open_tab }
 import ./history { all_games }
+import ./reading { lines_listed }
 
 with test_tabs
 
@@ -20,7 +21,7 @@ test "a drag in either direction picks a span, which every sentence then states"
   drag(tab, 2004, 1995)
   expect tab.texts(css(".picked")) == ["1995/96 to 2004/05"]
   expect tab.count(css(".season.selected")) == 10
-  sentences = tab.texts(css(".fact .sentence"))
+  sentences = lines_listed(tab)
   expect sentences.size == 25
   expect sentences.all(text => text.starts_with("Counting from 1995/96 to the end of 2004/05, "))
   drag(tab, 2020, 2028)

@@ -1,17 +1,16 @@
 import ./fact_checker { check_line_in_play, check_sentence, games_described, hedges_heard }
 import ./facts { facts_in }
-import ./feats { Feat, Measure }
 import ./findings { Topic }
 import ./history { all_games, next_fixtures }
 import ./league { Club, Game, Ground, Season }
 import ./matchday { Match, Score }
 import ./rarity { Odds }
-import ./samples { in_play, with_form, with_scores }
+import ./samples { corvale, every_topic, fact_about, in_play, with_form, with_scores }
 import ./scope { Scope, Seasons, Selection, Venue, scopes_for }
 import ./search { search }
 
-fn said(topic: Topic, games: [Game], scope: Scope = Scope { team: :corvale }) -> Text {
-  say(facts_in(games, scope, [topic], Odds(games))[0])
+fn said(topic: Topic, games: [Game], scope: Scope = corvale) -> Text {
+  say(fact_about(topic, games, scope: scope))
 }
 
 test "a streak says whether it's a record, shares one, or is the best since" {
@@ -107,12 +106,6 @@ test "and about short histories, which are full of ties and runs from the start"
   games = with_scores(scores.map(score => (u8(score.0), u8(score.1))))
   _ = check_every_fact(games, Odds(with_form("WDL")), Selection { team: :corvale })
 }
-
-pub const every_topic: List<Topic> = Feat.all.flat_map(feat => [
-  Topic.streak(feat),
-  Topic.first(feat),
-  Topic.longest(feat),
-]) + Measure.all.flat_map(measure => [Topic.latest(measure), Topic.biggest(measure)])
 
 // The search only lists what's rare, so it seldom reaches some of the wording.
 test "every topic is worded truly, under every sort of condition and span" {

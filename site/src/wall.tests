@@ -4,7 +4,7 @@ import ./fact_checker { games_described }
 import ./history { all_games }
 import ./league
 import ./matchday { Score }
-import ./reading { choose_line, chosen_tags, dates_listed, match_address }
+import ./reading { choose_line, chosen_tags, dates_listed, lines_listed, match_address }
 
 with test_tabs
 
@@ -34,7 +34,7 @@ test "a first lights its match, its gap and the last time, and leaves other oppo
 test "a streak lights the last run that bettered it, which ends on the date in the sentence" {
   tab = open_tab("/")
   tab.click("Streaks")
-  sentences = tab.texts(css(".fact .sentence"))
+  sentences = lines_listed(tab)
   at = sentences.find_where(text => text.contains(" since "))
     else panic("some streak isn't a record")
   tab.click(css("#fact-{at + 1}"))
