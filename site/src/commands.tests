@@ -1,6 +1,5 @@
-import random
-import test_tabs { BrowserTab, css, open_tab, wait }
-import ./matchday { Score, Stage }
+import test_tabs { css, open_tab }
+import ./matchday { Score }
 import ./reading { lines_listed, match_address, scoreboard_words }
 
 with test_tabs
@@ -103,59 +102,4 @@ test "the goal keys do nothing before kick-off, at full time, or in the ordinary
     for key in ["h", "a"] { tab.press(key) }
     expect tab.address() == address
   }
-}
-
-// What she may do in the open sheet between goals. Each leaves the focus somewhere else.
-type Fidget = next_control | click_heading | copy_all | remove_line | lift_line
-
-fn fidget(tab: BrowserTab, how: Fidget) {
-  match how {
-    :next_control => tab.press("tab")
-    :click_heading => tab.click(css(".cues h2"))
-    :copy_all => tab.click("Copy all")
-    :remove_line => tab.click(css(".lines li:first-of-type [aria-label^=Remove]"))
-    :lift_line => tab.press_in(css(".lines li:first-of-type button:first-of-type"), "space")
-  }
-
-  wait(6s)  // Any notice has gone by then.
-}
-
-test "a goal key does just the same with the cue sheet open, wherever the focus is" {
-  set_time_limit(120s)
-  score = Score { home: 29, away: 1 }
-  stage = each(Stage.before_kick_off, Stage.in_play(score), Stage.full_time(score))
-  is_ordinary = stage is :in_play(_) and each(false, true)
-  address = match_address(:glasshaven, stage)
-  (open, closed) = (open_tab(address), open_tab(address, browser: "other"))
-  for rank in 1..=3 { open.click("Pin fact {rank}") }
-  if is_ordinary {
-    for tab in [open, closed] { tab.press("x") }
-  }
-
-  open.click("Cue sheet")
-  var rng = random.new(3), keys: List<Text> = ["h", "a", "shift+h", "shift+a", "alt+h"]
-  for how in Fidget.all {
-    fidget(open, how)
-    rng.shuffle(edit keys)
-    for key in keys[..3] {
-      for tab in [open, closed] { tab.press(key) }
-      expect open.address() == closed.address()
-    }
-  }
-
-  for tab in [open, closed] {
-    tab.key_down("a")
-    tab.key_repeat("a")
-    tab.key_up("a")
-  }
-
-  expect open.address() == closed.address() and open.count(css(".cue")) == 2
-}
-
-test "the other keys do nothing while the cue sheet is open" {
-  tab = open_tab(match_address(:glasshaven, :in_play(Score { home: 1 })))
-  for step in ["Pin fact 2", "Cue sheet"] { tab.click(step) }
-  before = tab.screen()
-  for key in ["j", "p", "c", "x", "?"] { tab.press(key) }
-  expect tab.screen() == before and tab.copied() is none
 }

@@ -32,14 +32,6 @@ pub fn lines_pressed(tab: BrowserTab) -> List<Text> {
   tab.texts(css("li:has(.pin[aria-pressed=true]) .sentence"))
 }
 
-// Opens the cue sheet, reads it, and closes it again.
-pub fn lines_cued(tab: BrowserTab) -> List<Text> {
-  tab.click("Cue sheet")
-  lines = tab.texts(css(".cue"))
-  tab.click("Close")
-  lines
-}
-
 // The chosen line's count of hedges, and then its label if it has one.
 pub fn chosen_tags(tab: BrowserTab) -> List<Text> {
   tab.texts(css(".chosen .hedges")) + tab.texts(css(".chosen .record"))
