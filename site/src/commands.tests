@@ -103,3 +103,17 @@ test "the goal keys do nothing before kick-off, at full time, or in the ordinary
     expect tab.address() == address
   }
 }
+
+test "nor do they while Help is open, or while the page asks about dropping the match" {
+  tab = open_tab(match_address(:glasshaven, :in_play(Score { home: 1 })))
+  tab.click("Help")
+  tab.press("h")
+  tab.click("Close")
+  expect scoreboard_words(tab) == "In play, 1–0"
+  tab.click("Harrowby v Lythmoor")
+  tab.press("a")
+  expect tab.texts(css("dialog h2")) == ["Drop Glasshaven 1–0 Elmsworth?"]
+  tab.click("Keep it")
+  tab.press("h")
+  expect scoreboard_words(tab) == "In play, 2–0"
+}

@@ -2,10 +2,10 @@
 import json
 import test_tabs { css, open_tab }
 import ./cueing {
-  glasshaven_ahead_by, if_it_stays, lines_copied, lines_cued, lines_marked, six_wins,
+  defeats_ended, glasshaven_ahead_by, if_it_stays, lines_copied, lines_cued, lines_marked, six_wins,
 }
 import ./matchday { Score }
-import ./reading { lines_pressed, match_address, press_pin }
+import ./reading { lines_pressed, match_address, press_pin, scoreboard_words }
 
 with test_tabs
 
@@ -43,26 +43,25 @@ test "a settled line is marked if its goal is taken back, even once the match is
 test "a line from before kick-off is marked at full time if it speaks in the present" {
   set_time_limit(120s)
   tab = open_tab(match_address(:glasshaven, :before_kick_off))
-  past = "Elmsworth’s 2–0 win over Aldermouth on 2 January 2027 was the first time they had "
-    + "avoided defeat since 21 November 2026, ending a run of 4 defeats."
-  for line in [six_wins, past] { press_pin(tab, line) }
+  for line in [six_wins, defeats_ended] { press_pin(tab, line) }
   tab.click("Kick off")
   tab.press("a")
   expect lines_marked(tab).is_empty()
   tab.click("Full time")
-  expect lines_marked(tab) == [six_wins] and lines_copied(tab) == ["OUT OF DATE: {six_wins}", past]
+  expect lines_marked(tab) == [six_wins]
+    and lines_copied(tab) == ["OUT OF DATE: {six_wins}", defeats_ended]
   tab.click("Resume")
   expect lines_marked(tab).is_empty()
 
   // The run is now 7.
   for key in ["h", "h"] { tab.press(key) }
   tab.click("Full time")
-  expect lines_marked(tab) == [six_wins] and lines_cued(tab) == [six_wins, past]
+  expect lines_marked(tab) == [six_wins] and lines_cued(tab) == [six_wins, defeats_ended]
 
   // Another club's match neither sets a mark nor clears one.
   for step in ["Harrowby v Lythmoor", "Drop it", "Kick off", "Full time"] { tab.click(step) }
   tab.reload()
-  expect lines_marked(tab) == [six_wins] and lines_cued(tab) == [six_wins, past]
+  expect lines_marked(tab) == [six_wins] and lines_cued(tab) == [six_wins, defeats_ended]
 
   // If she returns to its own, the mark stays until kick-off.
   for step in ["Glasshaven v Elmsworth", "Drop it"] { tab.click(step) }
@@ -90,6 +89,58 @@ test "a record from the ordinary search is marked just when the match equals or 
     expect lines_cued(tab) == [biggest_win, defeats, winless]
     tab.click("Resume")
   }
+}
+
+test "a line about a ground is only marked by a match there, and a crowd record never is" {
+  set_time_limit(120s)
+  tab = open_tab("/")
+  conceded = "Elmsworth have conceded in their last 23 matches at Lantern Field, their longest "
+    + "such run on record."
+  margin = "Elmsworth’s 4–2 win over Glasshaven on 20 November 2021 is still their biggest margin "
+    + "of victory at Lantern Field on record."
+  crowd = "Elmsworth’s 0–1 defeat to Glasshaven on 23 December 2006, watched by 18,822, is still "
+    + "their best-attended match at Lantern Field on record."
+  elsewhere = "Elmsworth’s 1–0 win over Glasshaven on 8 October 1994 is still their biggest margin "
+    + "of victory at Kiln Street on record."
+  for step in ["Elmsworth", "Lantern Field"] { tab.click(step) }
+  for line in [conceded, margin, crowd] { press_pin(tab, line) }
+  tab.click("Kiln Street")
+  press_pin(tab, elsewhere)
+  for step in ["Glasshaven v Elmsworth", "Kick off"] { tab.click(step) }
+  tab.press("a")
+  tab.click("Full time")
+  expect lines_marked(tab) == [conceded]
+  tab.click("Resume")
+  tab.press("a")
+  tab.click("Full time")
+  expect lines_marked(tab) == [conceded, margin]
+  expect lines_cued(tab) == [conceded, margin, crowd, elsewhere]
+}
+
+test "the best of this season is marked once the match equals it" {
+  tab = open_tab("/?team=glasshaven&from=2026")
+  line = "Counting only 2026/27, Glasshaven’s 4–1 win over Brackwater on 19 December 2026 is still "
+    + "their highest score in that span."
+  press_pin(tab, line)
+  for step in ["Glasshaven v Elmsworth", "Kick off"] { tab.click(step) }
+  for key in ["h", "h", "h"] { tab.press(key) }
+  tab.click("Full time")
+  expect lines_marked(tab).is_empty()
+  tab.click("Resume")
+  tab.press("h")
+  tab.click("Full time")
+  expect lines_marked(tab) == [line]
+}
+
+test "a dropped match doesn't mark a line that's pinned afterward, until Back returns to it" {
+  tab = open_tab(match_address(:glasshaven, :full_time(Score { away: 1 })))
+  for step in ["Harrowby v Lythmoor", "Drop it"] { tab.click(step) }
+  tab.press("x")
+  tab.click("Glasshaven")
+  press_pin(tab, six_wins)
+  expect lines_marked(tab).is_empty()
+  for _ in 0..3 { tab.back() }
+  expect scoreboard_words(tab) == "Full time, 0–1" and lines_marked(tab) == [six_wins]
 }
 
 test "a line that's pinned from the ordinary search after full time is saved with its mark" {

@@ -7,6 +7,9 @@ import ./reading { match_address }
 pub const six_wins =
   "Glasshaven have won their last 6 matches, their longest such run since 1 November 2014."
 
+pub const defeats_ended = "Elmsworth’s 2–0 win over Aldermouth on 2 January 2027 was the first time they had avoided defeat "
+  + "since 21 November 2026, ending a run of 4 defeats."
+
 pub const away_run =
   "lost their last 11 matches away from home, their longest such run since 30 December 1989."
 

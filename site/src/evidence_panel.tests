@@ -162,6 +162,21 @@ test "from kick-off the match is in the table, with no crowd, and in play until 
   expect top_row(tab) == ["1", "16 Jan 2027", "D 0–0", "Elmsworth", "Lantern Field (H)", ""]
 }
 
+test "the match's result has the color of one in play until full time, and then that of a win" {
+  tab = open_tab(match_address(:glasshaven, :in_play(Score { home: 1 })))
+  choose_line(
+    tab,
+    "If it stays 1–0, Glasshaven will have won their last 7 matches, their joint-longest such run since 21 December 2013.",
+  )
+  results = tab.texts(css("tbody td:nth-child(3)"))
+  expect results.size == 7 and results[0] == "In play 1–0"
+  expect tab.texts(css("tbody .in-play")) == ["In play 1–0"]
+  expect tab.texts(css("tbody .win")) == results[1..]
+  tab.click("Full time")
+  expect tab.texts(css("tbody .win")) == ["W 1–0"] + results[1..]
+  expect tab.count(css("tbody .in-play")) == 0
+}
+
 test "when a goal takes away the group that's open, the table goes back to the proof" {
   tab = open_tab(match_address(:glasshaven, :in_play(Score { home: 7 })))
   choose_line(
