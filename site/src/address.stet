@@ -1,6 +1,6 @@
 // Keeps the selection and the match in the page's address, so that Back undoes a click and a link
 // can be shared.
-import ./history { next_fixtures }
+import ./calendar { next_fixtures }
 import ./league { Club, Ground, Season, current_season, first_season }
 import ./matchday { Goals, Match, Score, Stage }
 import ./scope { Seasons, Selection, Venue, head_to_head }

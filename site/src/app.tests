@@ -1,6 +1,7 @@
 import test_tabs { css, open_tab, wait }
+import ./calendar { next_fixtures }
 import ./fact_checker { check_line_in_play, check_sentence, hedges_heard }
-import ./history { all_games, next_fixtures }
+import ./history { all_games }
 import ./matchday { Match, Score }
 import ./rarity { Odds }
 import ./reading { lines_listed, match_address }

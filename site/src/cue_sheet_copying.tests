@@ -2,8 +2,9 @@
 import json
 import random
 import test_tabs { css, open_tab, wait }
+import ./calendar { next_fixtures }
 import ./cueing { lines_copied }
-import ./history { all_games, next_fixtures }
+import ./history { all_games }
 import ./matchday { Match, Score }
 import ./pins { Cues, Pin, kept_up, pin_for }
 import ./rarity { Odds }

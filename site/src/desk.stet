@@ -5,7 +5,8 @@ import widgets/dialog
 import ./address { address_of, address_with, match_from, open_match_from, selection_from }
 import ./evidence { Exhibit }
 import ./facts { Fact, FactId, Kind }
-import ./history { Fixture }
+import ./history
+import ./league { Fixture }
 import ./matchday { Call, Match }
 import ./rarity { Odds }
 import ./scope { Selection, head_to_head }

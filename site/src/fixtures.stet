@@ -1,7 +1,7 @@
 // The next round's matches. A click opens a match.
+import ./calendar { next_fixtures }
 import ./desk
-import ./history { Fixture, next_fixtures }
-import ./league { Club }
+import ./league { Club, Fixture }
 import ./scope { Selection }
 
 pub view Fixtures() {

@@ -1,3 +1,4 @@
+import ./calendar { next_fixtures }
 import ./league { Club, current_season, first_season }
 
 test "in a full season, every club hosts every other once" {

@@ -1,4 +1,5 @@
-// The clubs, grounds and seasons of the made-up Merrow Isle League, and the shape of a result.
+// The clubs, grounds and seasons of the made-up Merrow Isle League, and the shape of a fixture and
+// of a result.
 import time { Date }
 
 pub table Club | title: Str    | code: Str | color: Literal {
@@ -52,6 +53,8 @@ pub fn Club.ground_in(self, season: Season) -> Ground {
 pub fn Ground.closed(self) -> Int? {
   Ground.all.first_where(next => next.club == @club and next.opened > @opened)?.opened
 }
+
+pub data Fixture { home: Club, away: Club }
 
 pub table Outcome | letter: Str {
   win             | "W"

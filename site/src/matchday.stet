@@ -1,6 +1,6 @@
 // The match that she's following: its stage, its score, and its place among the league's games.
-import ./history { Fixture, match_day, rounds_played_this_season }
-import ./league { Game, current_season }
+import ./calendar { match_day, rounds_played_this_season }
+import ./league { Fixture, Game, current_season }
 
 pub type Goals = u8 where it <= 30
 

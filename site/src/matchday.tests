@@ -1,4 +1,5 @@
-import ./history { all_games, next_fixtures }
+import ./calendar { next_fixtures }
+import ./history { all_games }
 
 const fixture = Fixture { home: :glasshaven, away: :elmsworth }
 

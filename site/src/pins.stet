@@ -1,8 +1,7 @@
 // The lines on the cue sheet, how they keep up with a match, and how they're saved.
 import json { Json }
 import ./facts { Fact, FactId, facts_in }
-import ./history { Fixture }
-import ./league { Game }
+import ./league { Fixture, Game }
 import ./matchday { Match, Stage }
 import ./rarity { Odds }
 import ./sentences { say, speaks_in_the_present }

@@ -1,5 +1,6 @@
+import ./calendar { next_fixtures }
 import ./fact_checker { check_line_in_play, check_sentence }
-import ./history { all_games, next_fixtures }
+import ./history { all_games }
 import ./league { Club }
 import ./matchday { Call, Score, Stage }
 import ./samples { every_topic, fact_about }

@@ -1,7 +1,7 @@
 // Steps for page tests that read a line as she would.
 import test_tabs { BrowserTab, css }
 import ./address { address_with }
-import ./history { next_fixtures }
+import ./calendar { next_fixtures }
 import ./league { Club }
 import ./matchday { Match, Stage }
 import ./scope { head_to_head }

@@ -1,6 +1,5 @@
 // Which games are being talked about: the user's selection, and the scope of a single fact.
-import ./history { Fixture }
-import ./league { Club, Game, Ground, Season, current_season, first_season }
+import ./league { Club, Fixture, Game, Ground, Season, current_season, first_season }
 
 pub type Venue = anywhere | home | away | at(Ground)
 

@@ -2,8 +2,7 @@
 import ./facts { Fact, Kind, facts_in, kind_of }
 import ./feats { Feat, Measure, is_implied }
 import ./findings { Topic }
-import ./history { Fixture }
-import ./league { Game }
+import ./league { Fixture, Game }
 import ./rarity { Odds }
 import ./scope { Scope, Selection, is_tried, is_tried_for, is_within, scopes_for }
 

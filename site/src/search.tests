@@ -1,4 +1,5 @@
-import ./history { all_games, next_fixtures }
+import ./calendar { next_fixtures }
+import ./history { all_games }
 import ./league { Club }
 import ./matchday { Match, Score, Stage }
 import ./samples { with_form, with_scores }

@@ -1,7 +1,8 @@
+import ./calendar { next_fixtures }
 import ./fact_checker { check_line_in_play, check_sentence, games_described, hedges_heard }
 import ./facts { facts_in }
 import ./findings { Topic }
-import ./history { all_games, next_fixtures }
+import ./history { all_games }
 import ./league { Club, Game, Ground, Season }
 import ./matchday { Match, Score }
 import ./rarity { Odds }
