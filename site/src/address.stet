@@ -11,10 +11,10 @@ pub fn address_of(selection: Selection) -> Href {
   "?team={team}&opponent={opponent}&venue={venue}&from={seasons.from}&to={seasons.to}"
 }
 
-// A match that isn't open is still followed, behind the ordinary search.
-pub fn address_with(selection: Selection, followed: Match, is_open: Bool) -> Href {
-  (home, stage) = (followed.fixture.home.name, followed.stage.name)
-  score = followed.score().map(goals => "{goals.home}-{goals.away}") else ""
+// The address keeps a match even while it isn't open, behind the ordinary search.
+pub fn address_with(selection: Selection, current: Match, is_open: Bool) -> Href {
+  (home, stage) = (current.fixture.home.name, current.stage.name)
+  score = current.score().map(goals => "{goals.home}-{goals.away}") else ""
   "{address_of(selection)}&match={home}&stage={stage}&score={score}&open={is_open}"
 }
 
@@ -50,9 +50,9 @@ pub fn match_from(query: fn(Str) -> Text?) -> Match? {
 
 // A match is only open while the charts select its home side against its visitors.
 pub fn open_match_from(query: fn(Str) -> Text?) -> Match? {
-  followed = try match_from(query)
-  is_open = query("open") == "true" and selection_from(query) == head_to_head(followed.fixture)
-  if is_open { followed } else { none }
+  current = try match_from(query)
+  is_open = query("open") == "true" and selection_from(query) == head_to_head(current.fixture)
+  if is_open { current } else { none }
 }
 
 fn read_score(text: Str) -> Score? {

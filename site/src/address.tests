@@ -25,11 +25,11 @@ test "a match is read back from its address, and leaves the selection as it is" 
   is_open: Bool,
 ) {
   for fixture in next_fixtures() {
-    followed = Match { fixture, stage }
+    current = Match { fixture, stage }
     for selection in [head_to_head(fixture), Selection { team: fixture.home }] {
-      address = "{address_with(selection, followed, is_open)}"
-      expect read_match(address) == followed and read_query(address) == selection
-      expect (read_open_match(address) == followed) == (is_open and selection.opponent is not none)
+      address = "{address_with(selection, current, is_open)}"
+      expect read_match(address) == current and read_query(address) == selection
+      expect (read_open_match(address) == current) == (is_open and selection.opponent is not none)
     }
   }
 }
@@ -47,7 +47,7 @@ test "a nonsensical score or stage means before kick-off" {
   expect read_match("?match=corvale&stage=tea&score=1-0")?.stage == :before_kick_off
 }
 
-test "a match that isn't in the next round isn't followed" {
+test "a match that isn't in the next round is ignored" {
   for address in ["?team=corvale", "?match=nobody", "?match=fennick&stage=in_play&score=1-0"] {
     expect read_match(address) is none
   }

@@ -21,9 +21,9 @@ pub live odds = Odds(@games)
 pub live selection = selection_from(name => router.query(name))
 pub live open_match = open_match_from(name => router.query(name))
 
-// A match that has kicked off is followed even while it isn't open.
+// A match is followed from kick-off, whether or not it's open.
 pub live followed: Match? = match match_from(name => router.query(name)) {
-  some(known) if known.stage != :before_kick_off => known
+  some(known) if known.has_kicked_off() => known
   else => none
 }
 

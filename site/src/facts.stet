@@ -146,7 +146,8 @@ pub fn Fact.hedges(self) -> Int {
     + Int(@is_provisional())
 }
 
-pub fn Fact.score(self) -> Int { @rarity - hedge_cost * @hedges() }
+// The higher this is, the higher the fact is listed.
+pub fn Fact.priority(self) -> Int { @rarity - hedge_cost * @hedges() }
 
 // Rarity as a rating from 1 to 5.
 pub fn Fact.stars(self) -> Int { (1 + @rarity / 30).clamp(1, 5) }

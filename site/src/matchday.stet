@@ -1,4 +1,4 @@
-// The match that she's following: its stage, its score, and its place among the league's games.
+// A match of the next round: its stage, its score, and its place among the league's games.
 import ./calendar { match_day, rounds_played_this_season }
 import ./league { Fixture, Game, current_season }
 
@@ -23,6 +23,12 @@ pub fn Match.score(self) -> Score? {
     :before_kick_off => none
     :in_play(score) | :full_time(score) => score
   }
+}
+
+pub fn Match.has_kicked_off(self) -> Bool {
+  claim result == (@score() is not none)
+
+  @stage != :before_kick_off
 }
 
 // This gives "Glasshaven 2–0 Elmsworth", with "v" for the score until kick-off.
@@ -58,8 +64,8 @@ pub fn Match.after(self, call: Call) -> Match {
   Match { ..self, stage }
 }
 
-spec fn goals_called(followed: Match, call: Call, end: End, goals: Int) -> Int {
-  if followed.stage is not :in_play(_) { return 0 }
+spec fn goals_called(before: Match, call: Call, end: End, goals: Int) -> Int {
+  if before.stage is not :in_play(_) { return 0 }
   Int(call == :goal(end) and goals < 30) - Int(call == :take_back(end) and goals > 0)
 }
 

@@ -4,9 +4,9 @@ import ./history { all_games }
 const fixture = Fixture { home: :glasshaven, away: :elmsworth }
 
 fn stage_after(calls: [Call]) -> Stage {
-  var followed = Match { fixture }
-  for call in calls { followed = followed.after(call) }
-  followed.stage
+  var current = Match { fixture }
+  for call in calls { current = current.after(call) }
+  current.stage
 }
 
 test "a match kicks off at 0–0, keeps its score at full time, and can be resumed" {

@@ -36,7 +36,7 @@ pub fn pin_for(fact: Fact, open: Match?) -> Pin {
   claim if result.watch is some(watch) { watch.fact == fact.id() and not watch.is_out_of_date }
 
   line = say(fact)
-  if open is some(known) and known.stage != :before_kick_off {
+  if open is some(known) and known.has_kicked_off() {
     Pin { line, link: Link { fixture: known.fixture, fact: fact.id() } }
   } else if speaks_in_the_present(fact) {
     Pin { line, watch: Watch { fact: fact.id() } }
@@ -112,7 +112,7 @@ spec fn is_about(id: FactId?, fact: Fact, games: [Game], odds: Odds) -> Bool {
 
 fn Pin.follows(self, followed: Match) -> Bool {
   (fixture, club) = (followed.fixture, @watch?.fact.scope.team)
-  followed.stage != :before_kick_off
+  followed.has_kicked_off()
     and (@link?.fixture == fixture or club == fixture.home or club == fixture.away)
 }
 

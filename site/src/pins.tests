@@ -70,8 +70,8 @@ test "a line that's still true keeps up, with its new comparison, though it's no
   }
 
   lines = [8, 7, 1].map(goals => {
-    followed = at_glasshaven(:in_play(Score { home: u8(goals) }))
-    kept_up([pin], followed, finished, Odds(finished))[0].line
+    current = at_glasshaven(:in_play(Score { home: u8(goals) }))
+    kept_up([pin], current, finished, Odds(finished))[0].line
   })
 
   expect lines[0] == "If it stays 8–0, this will be Elmsworth’s biggest margin of defeat on record."
@@ -90,11 +90,11 @@ test "through a match, each pinned line gets past the fact checker or is marked"
     :kick_off, :goal(:home), :goal(:away), :take_back(:home), :goal(:away), :goal(:away),
     :full_time, :resume,
   ]
-  var followed = Match { fixture }, sheet = Cues {}, marked = 0
+  var current = Match { fixture }, sheet = Cues {}, marked = 0
   for call in calls {
-    followed = followed.after(call)
-    (games, before) = (followed.added_to(finished), sheet.pins())
-    pins = kept_up(before, followed, finished, odds)
+    current = current.after(call)
+    (games, before) = (current.added_to(finished), sheet.pins())
+    pins = kept_up(before, current, finished, odds)
     expect pins.map(pin => pin.id()) == before.map(pin => pin.id())
     for at, pin in pins {
       if pin.is_out_of_date() {
@@ -110,8 +110,8 @@ test "through a match, each pinned line gets past the fact checker or is marked"
     // She pins all that's listed, and whatever she had pinned already reads as it does there.
     sheet = Cues(pins)
     for fact in search_match(games, odds, fixture).shortlist(none, 25) {
-      sheet = sheet.with_pin(pin_for(fact, followed))
-      expect sheet.pins().has(pin_for(fact, followed))
+      sheet = sheet.with_pin(pin_for(fact, current))
+      expect sheet.pins().has(pin_for(fact, current))
     }
   }
 

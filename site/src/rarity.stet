@@ -8,7 +8,7 @@ import ./scope { Scope }
 // Every club has a best of some kind, so an old record starts out only mildly interesting.
 const old_record_bits = 2.0
 
-// The games of the whole league, and how often each feat comes up in them.
+// How often each feat comes up across the league, for the home side and for the visitors.
 pub type Odds { at_home: List<F64>, away: List<F64> }
   claim @at_home.size == Feat.all.size and @away.size == Feat.all.size
 

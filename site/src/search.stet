@@ -54,7 +54,7 @@ pub fn search(all: [Game], odds: Odds, selection: Selection) -> Ranking {
     found.append(news_in(all, odds, selection, scope))
   }
 
-  found.sort_by(fact => -fact.score())
+  found.sort_by(fact => -fact.priority())
   Ranking { facts: found }
 }
 
@@ -103,7 +103,7 @@ pub fn search_match(all: [Game], odds: Odds, fixture: Fixture) -> Ranking {
     found.append(match_news_in(all, odds, scope))
   }
 
-  found.sort_by(fact => (-fact.score(), fact.scope.team != fixture.home))
+  found.sort_by(fact => (-fact.priority(), fact.scope.team != fixture.home))
   Ranking { facts: found }
 }
 

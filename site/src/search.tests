@@ -152,7 +152,7 @@ test "a match has what each of its eight selections has as its own, less the old
     })
 
     found = search_match(all, odds, fixture).facts
-    expect found.size >= 5 and found == expected.sorted_by(fact => -fact.score())
+    expect found.size >= 5 and found == expected.sorted_by(fact => -fact.priority())
   }
 }
 
