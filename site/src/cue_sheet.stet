@@ -5,13 +5,14 @@ import storage
 import extra/sortable { Sortable }
 import widgets/dialog
 import widgets/toasts
+import ./cues { Cues }
 import ./desk
 import ./facts { Fact }
 import ./matchday { Match }
-import ./pins { Cues, PinId, kept_up, pin_for, pinned_as }
+import ./pins { PinId, pin_for, pinned_as, updated }
 
-live cues = storage.slot("cue-sheet", Cues {})
-live pins = kept_up(@cues.value.pins(), desk.followed, desk.games, desk.odds)
+live sheet = storage.slot("cue-sheet", Cues {})
+live pins = updated(@sheet.value.pins(), desk.followed, desk.games, desk.odds)
 
 var last_followed: Match? = none
 
@@ -27,9 +28,9 @@ task save_wording {
 }
 
 fn save_as_in(followed: Match?) {
-  (finished, odds, seen) = (desk.games, desk.odds, @cues.value.pins())
-  if kept_up(seen, followed, finished, odds) == seen { return }
-  @cues.change(saved => saved = Cues(kept_up(saved.pins(), followed, finished, odds)))
+  (finished, odds, seen) = (desk.games, desk.odds, @sheet.value.pins())
+  if updated(seen, followed, finished, odds) == seen { return }
+  @sheet.change(saved => saved = Cues(updated(saved.pins(), followed, finished, odds)))
 }
 
 // This goes by what she can see, since another tab may have saved a change that this one missed.
@@ -39,12 +40,12 @@ pub fn toggle_cue(fact: Fact) {
     take_off(id)
   } else {
     // After full time, the ordinary search has lines that are out of date already.
-    checked = kept_up([pin], desk.followed, desk.games, desk.odds)[0]
-    @cues.change(saved => saved = saved.with_pin(checked))
+    checked = updated([pin], desk.followed, desk.games, desk.odds)[0]
+    @sheet.change(saved => saved = saved.with_pin(checked))
   }
 }
 
-fn take_off(id: PinId) { @cues.change(saved => saved = saved.without(id)) }
+fn take_off(id: PinId) { @sheet.change(saved => saved = saved.without(id)) }
 
 pub action copy_text(text: Text) {
   queue if running
@@ -128,9 +129,9 @@ view Lines() {
     on.move={reorder(value)}
   >
     view row(pin) {
-      <div class="entry" class.out-of-date={pin.is_out_of_date()}>
+      <div class="entry" class.out-of-date={pin.is_out_of_date}>
         <div class="cue">{pin.line}</div>
-        if pin.is_out_of_date() {
+        if pin.is_out_of_date {
           <small>"Out of date: it doesn’t hold at the latest score."</small>
         }
       </div>
@@ -142,7 +143,7 @@ view Lines() {
 }
 
 fn reorder(move: sortable.Move<PinId>) {
-  @cues.change(saved => {
+  @sheet.change(saved => {
     var moved = saved.pins()
     move.apply(edit moved, pin => pin.id())
     saved = Cues(moved)

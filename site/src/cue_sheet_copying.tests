@@ -4,9 +4,10 @@ import random
 import test_tabs { css, open_tab, wait }
 import ./calendar { next_fixtures }
 import ./cueing { lines_copied }
+import ./cues { Cues }
 import ./history { all_games }
 import ./matchday { Match, Score }
-import ./pins { Cues, Pin, kept_up, pin_for }
+import ./pins { Pin, pin_for, updated }
 import ./rarity { Odds }
 import ./reading { match_address }
 import ./search { search_match }
@@ -57,7 +58,7 @@ test "whatever is on the sheet, the copy warns of just the lines that it marks" 
     var drawn = rng.sample(pool, Size(1 + rng.below(10)))
     for fixture in next_fixtures() {
       score = Score { home: u8(rng.below(3)), away: u8(rng.below(3)) }
-      drawn = kept_up(drawn, Match { fixture, stage: :full_time(score) }, finished, odds)
+      drawn = updated(drawn, Match { fixture, stage: :full_time(score) }, finished, odds)
     }
 
     tab.store(:local, "cue-sheet", json.encode(Cues(drawn)))

@@ -3,8 +3,8 @@ import json
 import random
 import test_tabs { BrowserTab, css, open_tab, wait }
 import ./cueing { glasshaven_ahead_by, if_it_stays }
+import ./cues { Cues }
 import ./matchday { Score, Stage }
-import ./pins { Cues }
 import ./reading { match_address, press_pin, scoreboard_words }
 
 with test_tabs

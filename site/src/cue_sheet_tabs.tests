@@ -2,7 +2,7 @@
 import json
 import test_tabs { BrowserTab, css, open_tab }
 import ./cueing { glasshaven_ahead_by, if_it_stays, lines_cued }
-import ./pins { Cues }
+import ./cues { Cues }
 import ./reading { press_pin }
 
 with test_tabs

@@ -7,7 +7,7 @@ import ./findings { Finding, find, is_true_of }
 import ./league { Game }
 import ./marks { Contest, Mark, is_mark, is_run, is_single }
 import ./matchday { Match }
-import ./pins { Pin, kept_up, pin_for, pinned_as }
+import ./pins { Pin, pin_for, pinned_as, updated }
 import ./rarity { Odds }
 import ./scope { Selection, has_no_earlier_match, is_tried }
 import ./search { Ranking, is_of_kind, merit, search, search_match }
@@ -303,8 +303,8 @@ pub proof fn a_pin_reads_as_its_listed_line(
   require search_match(open.added_to(finished), odds, open.fixture).facts.has(fact)
   require pins[at].id() == pin_for(fact, open).id()
 
-  spec sheet = kept_up(pins, open, finished, odds)
-  claim sheet[at].line == say(fact) and not sheet[at].is_out_of_date()
+  spec sheet = updated(pins, open, finished, odds)
+  claim sheet[at].line == say(fact) and not sheet[at].is_out_of_date
   claim pinned_as(sheet, pin_for(fact, open)) == sheet[at].id()
 }
 
@@ -330,7 +330,7 @@ pub proof fn an_overtaken_line_never_looks_sound(
   require open?.score() is none and ended.stage is :full_time(_)
   require fact.scope.team == ended.fixture.home or fact.scope.team == ended.fixture.away
 
-  spec pin = kept_up([pin_for(fact, open)], ended, finished, odds)[0]
+  spec pin = updated([pin_for(fact, open)], ended, finished, odds)[0]
   spec can_be_said = any later: Fact {
     later.id() == fact.id()
       and later.is_drawn_from(ended.added_to(finished))
@@ -339,5 +339,5 @@ pub proof fn an_overtaken_line_never_looks_sound(
   }
 
   claim pin.line == say(fact)
-  claim pin.is_out_of_date() == (is_told_in_the_present(fact) and not can_be_said)
+  claim pin.is_out_of_date == (is_told_in_the_present(fact) and not can_be_said)
 }

@@ -1,9 +1,10 @@
-// Small hand-made histories for tests, and the facts that they give.
+// Small hand-made histories for tests, the facts that they give, and a pin.
 import time { Date }
-import ./facts { Fact, facts_in }
+import ./facts { Fact, FactId, facts_in }
 import ./feats { Feat, Measure }
 import ./findings { Topic }
-import ./league { Game }
+import ./league { Fixture, Game }
+import ./pins { Pin }
 import ./rarity { Odds }
 import ./scope { Scope }
 
@@ -48,4 +49,16 @@ pub fn in_play(take games: List<Game>) -> List<Game> {
 // The fact on a topic that holds of these games. Without `odds`, they set their own.
 pub fn fact_about(topic: Topic, games: [Game], scope: Scope = corvale, odds: Odds? = none) -> Fact {
   facts_in(games, scope, [topic], odds else Odds(games))[0]
+}
+
+pub const glasshaven_v_elmsworth = Fixture { home: :glasshaven, away: :elmsworth }
+
+pub const away_defeats = FactId {
+  scope: Scope { team: :elmsworth, venue: :away },
+  topic: :streak(:lost),
+}
+
+// A pin about those defeats, from that match, with any words.
+pub fn keeping_up(line: Text) -> Pin {
+  Pin { line, sort: :keeps_up(glasshaven_v_elmsworth, away_defeats) }
 }
