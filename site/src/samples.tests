@@ -1,12 +1,14 @@
 // Small hand-made histories for tests, the facts that they give, and a pin.
 import time { Date }
-import ./facts { Fact, FactId, facts_in }
+import ./facts { Fact, FactId, Kind, facts_in }
 import ./feats { Feat, Measure }
 import ./findings { Topic }
+import ./history { all_games }
 import ./league { Fixture, Game }
 import ./pins { Pin }
 import ./rarity { Odds }
-import ./scope { Scope }
+import ./scope { Scope, Selection }
+import ./search { search }
 
 pub const every_topic: List<Topic> = Feat.all.flat_map(feat => [
   Topic.streak(feat),
@@ -49,6 +51,11 @@ pub fn in_play(take games: List<Game>) -> List<Game> {
 // The fact on a topic that holds of these games. Without `odds`, they set their own.
 pub fn fact_about(topic: Topic, games: [Game], scope: Scope = corvale, odds: Odds? = none) -> Fact {
   facts_in(games, scope, [topic], odds else Odds(games))[0]
+}
+
+// The list for a selection of these games, going by the whole league's odds.
+pub fn listed(games: [Game], selection: Selection, kind: Kind?) -> List<Fact> {
+  search(games, Odds(all_games()), selection).shortlist(kind, 30)
 }
 
 pub const glasshaven_v_elmsworth = Fixture { home: :glasshaven, away: :elmsworth }

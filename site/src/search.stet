@@ -1,8 +1,9 @@
 // Searches a selection or a match for facts that are worth saying, and puts the best first.
-import ./facts { Fact, Kind, facts_in, kind_of }
-import ./feats { Feat, Measure, is_implied }
+import ./facts { Fact, facts_in }
+import ./feats { Feat, Measure }
 import ./findings { Topic }
 import ./league { Fixture, Game }
+import ./ranking { Ranking, merit }
 import ./rarity { Odds }
 import ./scope { Scope, Selection, is_tried, is_tried_for, is_within, scopes_for }
 
@@ -33,9 +34,6 @@ proof fn the_topics_searched(topic: Topic) {
   claim news_topics.has(topic) == is_searched(topic, 1)
 }
 
-pub type Ranking { pub readonly facts: List<Fact> }
-  claim is_ranked(@facts) and is_best_first(@facts)
-
 pub fn search(all: [Game], odds: Odds, selection: Selection) -> Ranking {
   claim every fact in result.facts { is_within(fact.scope, selection) and fact.is_drawn_from(all) }
 
@@ -54,8 +52,7 @@ pub fn search(all: [Game], odds: Odds, selection: Selection) -> Ranking {
     found.append(news_in(all, odds, selection, scope))
   }
 
-  found.sort_by(fact => -fact.priority())
-  Ranking { facts: found }
+  Ranking(found)
 }
 
 fn news_in(all: [Game], odds: Odds, selection: Selection, scope: Scope) -> List<Fact> {
@@ -103,8 +100,7 @@ pub fn search_match(all: [Game], odds: Odds, fixture: Fixture) -> Ranking {
     found.append(match_news_in(all, odds, scope))
   }
 
-  found.sort_by(fact => (-fact.priority(), fact.scope.team != fixture.home))
-  Ranking { facts: found }
+  Ranking(found, favored: fixture.home)
 }
 
 // Each of a match's scopes counts as the selection's own, with no condition added.
@@ -168,28 +164,6 @@ spec fn is_searched(topic: Topic, added_conditions: Int) -> Bool {
   }
 }
 
-// A fact is never below another that's no rarer and needs more hedging, or that's commoner and
-// needs as much.
-pub spec fn is_ranked(facts: [Fact]) -> Bool {
-  every lower in 0..facts.size {
-    every upper in 0..lower { not outshines(facts[lower], facts[upper]) }
-  }
-}
-
-spec fn outshines(one: Fact, other: Fact) -> Bool {
-  (one.rarity >= other.rarity and one.hedges() < other.hedges())
-    or (one.rarity > other.rarity and one.hedges() <= other.hedges())
-}
-
-// Where neither outshines the other, a hedge costs five bits of rarity, which is a factor of 32.
-pub spec fn merit(fact: Fact) -> Int { fact.rarity - 50 * fact.hedges() }
-
-pub spec fn is_best_first(facts: [Fact]) -> Bool {
-  every lower in 0..facts.size {
-    every upper in 0..lower { merit(facts[upper]) >= merit(facts[lower]) }
-  }
-}
-
 fn is_worth_saying(fact: Fact, added_conditions: Int) -> Bool {
   is_rare = fact.rarity >= least_rarity + rarity_per_condition * added_conditions
   is_long = fact.finding.mark.size >= shortest_run
@@ -204,113 +178,4 @@ fn is_worth_saying(fact: Fact, added_conditions: Int) -> Bool {
     :longest(_) => is_long and has_rivals
     :biggest(_) => has_rivals
   }
-}
-
-// The best facts of a kind, or of every kind, leaving out any that only repeats a better one.
-pub fn Ranking.shortlist(self, kind: Kind?, limit: Size) -> List<Fact> {
-  claim result.size <= limit and is_ranked(result) and is_best_first(result)
-  claim every fact in result { @facts.has(fact) and is_of_kind(fact, kind) }
-
-  // The best fact heads the list, and no line repeats one above it.
-  claim if limit > 0 {
-    result.first() == @facts.first_where(fact => is_of_kind(fact, kind))
-  }
-
-  claim every lower in 0..result.size {
-    every upper in 0..lower { not is_repeat(result[lower], result[upper]) }
-  }
-
-  // A fact is only left out if it repeats one that's as good, or the list is full of such.
-  claim every fact in @facts {
-    if is_of_kind(fact, kind) {
-      is_covered(fact, result)
-        or (result.size == limit and every better in result { merit(better) >= merit(fact) })
-    }
-  }
-
-  var kept = List<Fact>()
-  for at, fact in @facts {
-    invariant every earlier in kept {
-      any i in 0..at { @facts[i] == earlier }
-    }
-
-    if kept.size == limit { break }
-    is_wanted = kind is none or kind == kind_of(fact.finding.topic)
-    if is_wanted and not kept.any(better => repeats(fact, better)) { kept.push(fact) }
-  }
-
-  kept
-}
-
-pub spec fn is_of_kind(fact: Fact, kind: Kind?) -> Bool {
-  kind is none or kind == kind_of(fact.finding.topic)
-}
-
-pub spec fn is_covered(fact: Fact, listed: [Fact]) -> Bool {
-  listed.has(fact)
-    or any better in listed { merit(better) >= merit(fact) and is_repeat(fact, better) }
-}
-
-// A repeat counts no match that the other fact doesn't, is only a record if the other is, and is no
-// sole best if the other is a joint one. It's the same thing said of the same team, or else the
-// same kind of thing said of just as many matches, and then a run has to follow from the other.
-pub spec fn is_repeat(fact: Fact, better: Fact) -> Bool {
-  (topic, other) = (fact.finding.topic, better.finding.topic)
-  (every game in fact.counted() {
-    any theirs in better.counted() { theirs.match_id == game.match_id }
-  })
-    and (fact.honor() is none or better.honor() is not none)
-    and not (fact.honor() is some(:outright_record | :longest_known | :best_in_span)
-      and better.honor() is some(:equals_record | :joint_best_in_span))
-    and ((fact.scope.team == better.scope.team and topic == other)
-      or (fact.counted().size == better.counted().size
-        and kind_of(topic) == kind_of(other)
-        and is_about_results(topic) == is_about_results(other)
-        and (topic.contest() == :single(:crowd)) == (other.contest() == :single(:crowd))
-        and if topic.contest() is :run(feat) {
-          other.contest() is :run(said)
-            and is_implied(feat, said, fact.scope.team == better.scope.team)
-        }))
-}
-
-spec fn is_about_results(topic: Topic) -> Bool {
-  topic.contest() is :run(:won | :drew | :lost | :unbeaten | :winless | :no_draw)
-}
-
-// "Unbeaten in 5" repeats "won 5", as does the loser's "lost 5", and "won 3 at home" repeats it if
-// those are among the 5. But "won 5" says more than "unbeaten in 5", so it's no repeat of that.
-fn repeats(fact: Fact, better: Fact) -> Bool {
-  claim result == is_repeat(fact, better)
-
-  (topic, games, others) = (fact.finding.topic, fact.counted(), better.counted())
-  is_same_story = fact.scope.team == better.scope.team and topic == better.finding.topic
-  is_reworded = games.size == others.size
-    and gist(topic) == gist(better.finding.topic)
-    and is_told_by(fact, better)
-  hides_a_record = fact.honor() is not none
-    and (better.honor() is none or (better.is_shared() and not fact.is_shared()))
-  (is_same_story or is_reworded)
-    and not hides_a_record
-    and games.all(game => others.any(other => other.match_id == game.match_id))
-}
-
-// Whether the better fact's sentence tells what happened in these same matches. One that's about a
-// single match always does, since it gives the score.
-fn is_told_by(fact: Fact, better: Fact) -> Bool {
-  :run(feat) = fact.finding.topic.contest() else return true
-  :run(said) = better.finding.topic.contest() else return false
-  feat.follows_from(said, fact.scope.team == better.scope.team)
-}
-
-type Theme = results | goals | crowds
-
-// Six wins and six clean sheets are two things to say, even when they're the same six games.
-fn gist(topic: Topic) -> (Kind, Theme) {
-  theme: Theme = match topic.contest() {
-    :run(:won | :drew | :lost | :unbeaten | :winless | :no_draw) => :results
-    :single(:crowd) => :crowds
-    else => :goals
-  }
-
-  (kind_of(topic), theme)
 }

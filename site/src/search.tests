@@ -2,19 +2,8 @@ import ./calendar { next_fixtures }
 import ./history { all_games }
 import ./league { Club }
 import ./matchday { Match, Score, Stage }
-import ./samples { with_form, with_scores }
+import ./samples { listed, with_form, with_scores }
 import ./sentences { say }
-
-fn listed(games: [Game], selection: Selection, kind: Kind?) -> List<Fact> {
-  search(games, Odds(all_games()), selection).shortlist(kind, 30)
-}
-
-test "each streak is said once, with the fewest conditions and from one side" {
-  streaks = listed(with_form("LWWWWWW"), Selection {}, :streak)
-  expect streaks.map(fact => (fact.finding.topic, fact.hedges())) == [
-    (:streak(:clean_sheet), 0), (:streak(:won), 0), (:streak(:scored), 0), (:streak(:no_draw), 1),
-  ]
-}
 
 test "a condition is added where it turns up a streak that's rare enough" {
   var games = with_form("LWWWWWWWWL")
@@ -26,22 +15,6 @@ test "a condition is added where it turns up a streak that's rare enough" {
 test "a short run isn't worth saying, and nor is anything about no games" {
   expect listed(with_form("LWW"), Selection {}, none).is_empty()
   expect listed([], Selection {}, none).is_empty()
-}
-
-test "saying at least, or joint, counts as hedging" {
-  expect listed(with_form("WWWW"), Selection {}, :streak)[0].hedges() == 1
-  expect listed(with_form("LWWWWLWWWW"), Selection {}, :streak)[0].hedges() == 1
-}
-
-test "the whole league has a full list of each kind" (kind: Kind) {
-  facts = listed(all_games(), Selection {}, kind)
-  expect facts.size >= 10 and facts.all(fact => kind_of(fact.finding.topic) == kind)
-}
-
-test "a run that needs no hedge goes above a somewhat rarer one that does" {
-  facts = listed(all_games(), Selection { team: :dunmarrow }, none)
-  expect facts[1].hedges() == 0
-  expect facts[2..].any(fact => fact.hedges() == 1 and fact.rarity > facts[1].rarity)
 }
 
 // What's said of the last of ten games, when the first was bigger and those between were dull.
@@ -73,46 +46,6 @@ test "no two facts in a search have the same id" {
   all = all_games()
   facts = search(all, Odds(all), Selection {}).facts
   expect facts.size > 200 and Set.of(facts.map(fact => fact.id())).size == facts.size
-}
-
-test "a shorter list is the top of a longer one, and repeats don't use up its places" {
-  all = all_games()
-  ranking = search(all, Odds(all), Selection {})
-  long = ranking.shortlist(none, 60)
-  expect long.size == 60 and long[0] == ranking.facts[0] and long[..] != ranking.facts[..60]
-  for limit in [0, 1, 25] {
-    expect ranking.shortlist(none, Size(limit))[..] == long[..limit]
-  }
-}
-
-test "a streak isn't said again from the loser's side" {
-  games = with_form("LWWWWWW").flat_map(game => [game, game.reversed()])
-  ranking = search(games, Odds(all_games()), Selection {})
-  sides: List<Topic> = [:streak(:won), :streak(:lost)]
-  for topic in sides {
-    expect ranking.facts.any(fact => fact.finding.topic == topic)
-  }
-
-  expect ranking.shortlist(:streak, 30).count(fact => sides.has(fact.finding.topic)) == 1
-}
-
-test "a run of defeats isn't lost behind the same matches without a win" {
-  said = listed(all_games(), Selection { team: :elmsworth, venue: :at(:plough_end) }, :streak)
-  expect said.map(say).has(
-    "Elmsworth have lost their last 5 matches at Plough End, their joint-longest such run on record."
-  )
-}
-
-test "scoring and keeping clean sheets are two things to say about the same matches" {
-  topics = listed(with_form("LWWWWWW"), Selection {}, :streak).map(fact => fact.finding.topic)
-  expect topics.has(:streak(:clean_sheet)) and topics.has(:streak(:scored))
-}
-
-test "a record isn't lost behind a line about the same match that's no record" {
-  said = listed(all_games(), Selection { team: :lythmoor, venue: :at(:beacon_park) }, :record)
-  expect said.map(say).has(
-    "Lythmoor’s 3–1 win over Aldermouth on 29 November 2025 was their joint-highest score at Beacon Park on record."
-  )
 }
 
 type Goals = u8 where it <= 2
