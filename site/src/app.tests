@@ -2,11 +2,12 @@ import test_tabs { css, open_tab, wait }
 import ./calendar { next_fixtures }
 import ./fact_checker { check_line_in_play, check_sentence, hedges_heard }
 import ./history { all_games }
+import ./match_search { search_match }
 import ./matchday { Match, Score }
 import ./rarity { Odds }
 import ./reading { lines_listed, match_address }
 import ./scope { Seasons, Selection }
-import ./search { search, search_match }
+import ./search { search }
 import ./sentences { say }
 
 with test_tabs

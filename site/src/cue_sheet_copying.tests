@@ -6,11 +6,11 @@ import ./calendar { next_fixtures }
 import ./cueing { lines_copied }
 import ./cues { Cues }
 import ./history { all_games }
+import ./match_search { search_match }
 import ./matchday { Match, Score }
 import ./pins { Pin, pin_for, updated }
 import ./rarity { Odds }
 import ./reading { match_address }
-import ./search { search_match }
 
 with test_tabs
 

@@ -7,10 +7,11 @@ import ./evidence { Exhibit }
 import ./facts { Fact, FactId, Kind }
 import ./history
 import ./league { Fixture }
+import ./match_search { search_match }
 import ./matchday { Call, Match }
 import ./rarity { Odds }
 import ./scope { Selection, head_to_head }
-import ./search { search, search_match }
+import ./search { search }
 
 const facts_listed = 25
 

@@ -3,10 +3,10 @@ import ./cues { Cues }
 import ./fact_checker { check_line_in_play, check_sentence }
 import ./history { all_games }
 import ./league { Club }
+import ./match_search { search_match }
 import ./matchday { Call, Score, Stage }
 import ./samples { away_defeats, every_topic, fact_about, glasshaven_v_elmsworth, keeping_up }
 import ./scope { Scope, Seasons, Selection }
-import ./search { search_match }
 
 fn at_glasshaven(stage: Stage) -> Match { Match { fixture: glasshaven_v_elmsworth, stage } }
 

@@ -6,12 +6,13 @@ import ./feats { Feat, Measure }
 import ./findings { Finding, find, is_true_of }
 import ./league { Game }
 import ./marks { Contest, Mark, is_mark, is_run, is_single }
+import ./match_search { search_match }
 import ./matchday { Match }
 import ./pins { Pin, pin_for, pinned_as, updated }
 import ./ranking { Ranking, is_of_kind, merit }
 import ./rarity { Odds }
 import ./scope { Selection, has_no_earlier_match, is_tried }
-import ./search { search, search_match }
+import ./search { search }
 import ./sentences { say, sentence }
 
 spec fn all_have(feat: Feat, games: [Game], from: Int, to: Int) -> Bool {

@@ -8,6 +8,8 @@ pub type Ranking { pub readonly facts: List<Fact> }
 
 // On a tie, the facts about the `favored` club come first. Any others stay in their order.
 pub fn Ranking.new(take facts: List<Fact>, favored: Club? = none) -> Ranking {
+  claim every fact: Fact { result.facts.has(fact) == (old facts).has(fact) }
+
   facts.sort_by(fact => (-fact.priority(), fact.scope.team != favored))
   Ranking { facts }
 }

@@ -1,21 +1,8 @@
-import ./calendar { next_fixtures }
 import ./history { all_games }
-import ./league { Club }
-import ./matchday { Match, Score, Stage }
 import ./samples { listed, with_form, with_scores }
 import ./sentences { say }
 
-test "a condition is added where it turns up a streak that's rare enough" {
-  var games = with_form("LWWWWWWWWL")
-  games[9].opponent = :harrowby
-  best = listed(games, Selection { team: :corvale }, :streak)[0]
-  expect best.scope.conditions() == [:against(:fennick)] and best.finding.mark.size == 8
-}
-
-test "a short run isn't worth saying, and nor is anything about no games" {
-  expect listed(with_form("LWW"), Selection {}, none).is_empty()
-  expect listed([], Selection {}, none).is_empty()
-}
+type Goals = u8 where it <= 2
 
 // What's said of the last of ten games, when the first was bigger and those between were dull.
 fn said_of_latest(first: (u8, u8), last: (u8, u8)) -> List<Text> {
@@ -27,6 +14,18 @@ fn said_of_latest(first: (u8, u8), last: (u8, u8)) -> List<Text> {
     .filter(fact => fact.finding.topic is :latest(_) and fact.hedges() == 0)
     .map(fact => "{say(fact).cut_text(" was their ").1 else ""}")
     .sorted()
+}
+
+test "a condition is added where it turns up a streak that's rare enough" {
+  var games = with_form("LWWWWWWWWL")
+  games[9].opponent = :harrowby
+  best = listed(games, Selection { team: :corvale }, :streak)[0]
+  expect best.scope.conditions() == [:against(:fennick)] and best.finding.mark.size == 8
+}
+
+test "a short run isn't worth saying, and nor is anything about no games" {
+  expect listed(with_form("LWW"), Selection {}, none).is_empty()
+  expect listed([], Selection {}, none).is_empty()
 }
 
 test "the latest match is sized up by every measure" {
@@ -48,8 +47,6 @@ test "no two facts in a search have the same id" {
   expect facts.size > 200 and Set.of(facts.map(fact => fact.id())).size == facts.size
 }
 
-type Goals = u8 where it <= 2
-
 test "one more match never takes a record out of the search, or makes it smaller" (
   scores: List<(Goals, Goals)>,
 ) {
@@ -70,40 +67,4 @@ test "one more match never takes a record out of the search, or makes it smaller
 
     records.append(bests.filter(fact => fact.finding.topic is :longest(_) | :biggest(_)))
   }
-}
-
-test "a match has what each of its eight selections has as its own, less the old records" {
-  finished = all_games()
-  odds = Odds(finished)
-  for fixture in next_fixtures() {
-    all = Match { fixture, stage: :full_time(Score { home: 5, away: 1 }) }.added_to(finished)
-    expected = scopes_for(fixture).flat_map(scope => {
-      selection = Selection { team: scope.team, opponent: scope.opponent, venue: scope.venue }
-      search(all, odds, selection).facts.filter(fact => {
-        fact.scope == scope and fact.finding.topic is not :longest(_) | :biggest(_)
-      })
-    })
-
-    found = search_match(all, odds, fixture).facts
-    expect found.size >= 5 and found == expected.sorted_by(fact => -fact.priority())
-  }
-}
-
-test "on a tie the home side's line is listed, and the visitors' is a repeat" {
-  games = with_form("LWWWWWW").flat_map(game => [game, game.reversed()])
-  (home, away) = each((Club.corvale, Club.fennick), (Club.fennick, Club.corvale))
-  streaks = search_match(games, Odds(all_games()), Fixture { home, away }).shortlist(:streak, 30)
-  results = streaks.filter(fact => fact.finding.topic is :streak(:won | :lost))
-  expect results.map(fact => fact.scope) == [Scope { team: home }]
-}
-
-test "a match has lines about crowds only until it kicks off" {
-  finished = all_games()
-  odds = Odds(finished)
-  stage = each(Stage.before_kick_off, Stage.in_play(Score {}), Stage.full_time(Score {}))
-  facts = next_fixtures().flat_map(fixture => {
-    search_match(Match { fixture, stage }.added_to(finished), odds, fixture).facts
-  })
-
-  expect facts.any(fact => fact.finding.topic == :latest(:crowd)) == (stage == :before_kick_off)
 }
