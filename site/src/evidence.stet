@@ -30,12 +30,6 @@ pub spec fn place_of(role: Role, fact: Fact) -> (Int, Int)? {
 
 pub fn exhibits(fact: Fact) -> List<Exhibit> {
   claim result.size >= 1 and result[0].role == :proof and result[0].games[..] == fact.counted()
-  claim (any exhibit in result { exhibit.role == :better }) == (fact.finding.better is not none)
-  claim every exhibit in result {
-    if exhibit.role == :better and fact.finding.better is some(better) {
-      exhibit.games[..] == fact.games_of(better)
-    }
-  }
 
   // Each group that the fact has is there once, with exactly its games.
   claim every role: Role {

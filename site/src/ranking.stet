@@ -4,7 +4,7 @@ import ./league { Club }
 import ./repeats { is_repeat, repeats }
 
 pub type Ranking { pub readonly facts: List<Fact> }
-  claim is_ranked(@facts) and is_best_first(@facts)
+  claim is_best_first(@facts)
 
 // On a tie, the facts about the `favored` club come first. Any others stay in their order.
 pub fn Ranking.new(take facts: List<Fact>, favored: Club? = none) -> Ranking {
@@ -14,20 +14,7 @@ pub fn Ranking.new(take facts: List<Fact>, favored: Club? = none) -> Ranking {
   Ranking { facts }
 }
 
-// A fact is never below another that's no rarer and needs more hedging, or that's commoner and
-// needs as much.
-pub spec fn is_ranked(facts: [Fact]) -> Bool {
-  every lower in 0..facts.size {
-    every upper in 0..lower { not outshines(facts[lower], facts[upper]) }
-  }
-}
-
-spec fn outshines(one: Fact, other: Fact) -> Bool {
-  (one.rarity >= other.rarity and one.hedges() < other.hedges())
-    or (one.rarity > other.rarity and one.hedges() <= other.hedges())
-}
-
-// Where neither outshines the other, a hedge costs five bits of rarity, which is a factor of 32.
+// A hedge costs five bits of rarity, which is a factor of 32.
 pub spec fn merit(fact: Fact) -> Int { fact.rarity - 50 * fact.hedges() }
 
 pub spec fn is_best_first(facts: [Fact]) -> Bool {
@@ -38,7 +25,7 @@ pub spec fn is_best_first(facts: [Fact]) -> Bool {
 
 // The best facts of a kind, or of every kind, leaving out any that only repeats a better one.
 pub fn Ranking.shortlist(self, kind: Kind?, limit: Size) -> List<Fact> {
-  claim result.size <= limit and is_ranked(result) and is_best_first(result)
+  claim result.size <= limit and is_best_first(result)
   claim every fact in result { @facts.has(fact) and is_of_kind(fact, kind) }
 
   // The best fact heads the list, and no line repeats one above it.

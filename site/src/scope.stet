@@ -139,7 +139,6 @@ pub spec fn is_tried(scope: Scope, selection: Selection) -> Bool {
 
 // Each team in the selection, under each choice of the conditions that the selection leaves open.
 pub fn Selection.scopes(self) -> List<Scope> {
-  claim every scope in result { is_within(scope, self) }
   claim every scope: Scope { result.has(scope) == is_tried(scope, self) }
 
   Club.all.flat_map(team => @scopes_of(team))

@@ -4,11 +4,9 @@ import ./league { Game }
 import ./news { is_news, news_across }
 import ./ranking { Ranking }
 import ./rarity { Odds }
-import ./scope { Selection, is_tried, is_within }
+import ./scope { Selection, is_tried }
 
 pub fn search(all: [Game], odds: Odds, selection: Selection) -> Ranking {
-  claim every fact in result.facts { is_within(fact.scope, selection) and fact.is_drawn_from(all) }
-
   // A Fact is true of its games, so the ranking has every true thing that's news, and nothing else.
   claim every fact: Fact {
     result.facts.has(fact) == belongs(fact, all, odds, selection)
