@@ -10,6 +10,7 @@ import ./evidence_panel { EvidencePanel }
 import ./fact_list { FactList }
 import ./fixtures { Fixtures }
 import ./ground_chart { GroundChart }
+import ./help { Help }
 import ./scoreboard { Scoreboard }
 import ./season_chart { SeasonChart }
 
@@ -23,12 +24,7 @@ view Page() {
       <Fixtures/>
       <div class="row tools">
         <CueSheet on.key={commands.press_goal_key(value)}/>
-        <button
-          class="ghost icon"
-          aria-label="Help"
-          data-tip="How it works"
-          on.click={commands.open_help()}
-        >
+        <button class="ghost icon" aria-label="Help" data-tip="How it works" on.click={help.open()}>
           <Icon name={icons.info}/>
         </button>
       </div>
@@ -46,7 +42,7 @@ view Page() {
         <EvidencePanel/>
       </div>
     </main>
-    <commands.Help/>
+    <Help><commands.KeyList/></Help>
     <dialog.ConfirmDialog/>
     <tooltips.Tooltips/>
     <toasts.ToastList/>

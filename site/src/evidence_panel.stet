@@ -5,9 +5,9 @@ import extra/data_table
 import widgets/tabs
 import ./desk
 import ./evidence { Exhibit, Role, title }
-import ./fact_list { Sentence }
 import ./facts { Fact }
-import ./league { Game, short_date }
+import ./league { Game, Outcome, short_date }
+import ./sentence_view { Sentence }
 import ./wall { Wall }
 import ./wording { scoreline }
 
@@ -56,7 +56,16 @@ view Exhibits(fact: Fact) {
   </tabs.Panel>
 }
 
-data Line { number: Int, date: Date, opponent: Text, ground: Text, result: Text, crowd: Int? }
+data Line {
+  number: Int,
+  date: Date,
+  opponent: Text,
+  ground: Text,
+  result: Text,
+  outcome: Outcome?,  // A match in play has none yet.
+  crowd: Int?,
+}
+
 Line is fields.Fields
 
 fn line_for(number: Int, game: Game) -> Line {
@@ -66,6 +75,7 @@ fn line_for(number: Int, game: Game) -> Line {
     opponent: game.opponent.title,
     ground: "{game.ground.title} ({if game.is_home { "H" } else { "A" }})",
     result: "{if game.is_in_play { "In play" } else { game.outcome().letter }} {scoreline(game)}",
+    outcome: if game.is_in_play { none } else { game.outcome() },
     crowd: game.crowd.map(crowd => Int(crowd)),
   }
 }
@@ -89,9 +99,9 @@ view GameTable(games: [Game]) {
       match field {
         "date" => "{short_date(line.date)}"
         "result" => <b
-          class.win={line.result.starts_with("W")}
-          class.defeat={line.result.starts_with("L")}
-          class.in-play={line.result.starts_with("In play")}
+          class.win={line.outcome == :win}
+          class.defeat={line.outcome == :defeat}
+          class.in-play={line.outcome is none}
         >
           {line.result}
         </b>

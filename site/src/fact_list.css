@@ -21,10 +21,6 @@ li.chosen { background: color-mix(in srgb, var(--proof) 9%, var(--panel)); box-s
 .rank { color: var(--dim); font-weight: 700; font-variant-numeric: tabular-nums; }
 .chosen .rank { color: var(--proof); }
 
-.sentence { color: var(--text); font-family: var(--font-speech); font-size: 1.2em; line-height: 1.4; }
-.sentence b { color: white; }
-.hedge { text-decoration: underline dotted var(--dim); text-underline-offset: 0.22em; }
-
 .tags {
   grid-column: 2; display: flex; flex-wrap: wrap; align-items: center; gap: 0.2rem 0.9rem;
   color: var(--dim); font-size: 0.78rem;

@@ -5,7 +5,7 @@ import ./desk
 import ./facts { Fact, Kind, kind_of }
 import ./matchday { Match }
 import ./scope { Selection }
-import ./sentences { sentence }
+import ./sentence_view { Sentence }
 
 const kinds: List<Kind?> = [none, :streak, :record, :first]
 
@@ -63,23 +63,6 @@ view Row(fact: Fact, rank: Int) {
 fn choose(fact: Fact) {
   desk.choose(fact.id())
   if Window.matches_media("(max-width: 800px)") { Window.scroll_into_view("evidence") }
-}
-
-// Each hedge is underlined, so that she can see at a glance what she mustn't leave out.
-pub view Sentence(fact: Fact) {
-  <span class="sentence">
-    for i, part in sentence(fact) key i {
-      match part {
-        :words(words) => "{words}"
-        :team(_) | :count(_) => <b>{part.text()}</b>
-        :condition(_)
-          | :at_least
-          | :joint
-          | :opening_run(_)
-          | :if_it_stays(_, _) => <span class="hedge">{part.text()}</span>
-      }
-    }
-  </span>
 }
 
 view Tags(fact: Fact) {
