@@ -6,7 +6,7 @@ import ./repeats { is_repeat, repeats }
 pub type Ranking { pub readonly facts: List<Fact> }
   claim is_best_first(@facts)
 
-// On a tie, the facts about the `favored` club come first. Any others stay in their order.
+// On a tie, the facts about the `favored` club come first.
 pub fn Ranking.new(take facts: List<Fact>, favored: Club? = none) -> Ranking {
   claim every fact: Fact { result.facts.has(fact) == (old facts).has(fact) }
 
