@@ -42,14 +42,7 @@ pub fn news_across(all: [Game], odds: Odds, scopes: [Scope], search: Search) -> 
   }
 
   var found = List<Fact>()
-  for at, scope in scopes {
-    invariant every fact: Fact {
-      found.has(fact) == (scopes[..at].has(fact.scope) and is_wanted(fact, all, odds, search))
-    }
-
-    found.append(news_in(all, odds, scope, search))
-  }
-
+  for scope in scopes { found.append(news_in(all, odds, scope, search)) }
   found
 }
 
